@@ -1,0 +1,48 @@
+// The map: what's in each square, the landmarks, and where each group fishes.
+import ./calendar { Month }
+import ./sight { Landmark, Square }
+
+pub type Terrain = land | water | reef | seagrass
+
+// The limit only keeps the arithmetic in range. It's a million tonnes.
+pub type Kilograms = Int where 1 <= it <= 1_000_000_000
+
+pub type Squares = List<Square> where it.size > 0
+
+// One place that a group fishes with one kind of gear. The catch is spread evenly over its squares.
+pub data Ground { squares: Squares, gear: Text, months: List<Month>, monthly_catch: Kilograms }
+
+pub data Group { name: Text, grounds: List<Ground> }
+
+// `terrain` is a list of rows, which are all the same length.
+pub data Chart {
+  title: Text,
+  terrain: List<List<Terrain>>,
+  landmarks: List<Landmark>,
+  gear: List<Text>,
+  groups: List<Group>,
+}
+
+pub fn Chart.rows(self) -> Size { @terrain.size }
+
+pub fn Chart.columns(self) -> Size { @terrain.first()?.size else 0 }
+
+// Returns none for a square that's off the map.
+pub fn Chart.terrain_at(self, square: Square) -> Terrain? {
+  row = try @terrain.get(square.row)
+  copy row.get(square.column)
+}
+
+// Lists each square whose terrain is wanted, once.
+pub fn Chart.squares_where(self, is_wanted: fn(Terrain) -> Bool) -> List<Square> {
+  var squares = List<Square>()
+  for row, line in @terrain {
+    for column, terrain in line {
+      if is_wanted(terrain) { squares.push(Square { column, row }) }
+    }
+  }
+
+  squares
+}
+
+pub fn Chart.sea(self) -> List<Square> { @squares_where(terrain => terrain != :land) }

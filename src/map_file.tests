@@ -73,3 +73,7 @@ test "a damaged map is read or refused, and never crashes" (at: u16, cut: u8, ad
   start = at % cove_text.size
   _ = parse(cove_text[..start] + added + cove_text[min(start + cut, cove_text.size)..]) catch _ {}
 }
+
+const practice_map: Str = embed "../maps/kelapa-bay.map"
+
+test "the practice map is valid" { expect parse(practice_map).groups.size == 5 }

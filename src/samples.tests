@@ -1,6 +1,9 @@
 // A map that's small enough to work out by hand.
+import ./calendar { Month }
 import ./chart { Chart }
+import ./closure { Closure }
 import ./map_file
+import ./sight { Edge }
 
 // The line through A and B runs down the third column, and the one through A and C along the top.
 pub const cove_text = """
@@ -28,4 +31,14 @@ pub const cove_text = """
 
 pub fn cove() -> Chart {
   map_file.parse(cove_text) catch e { panic("{e.message}") }
+}
+
+// Each side is two letters of the cove's landmarks. "AB" closes the west, and "BA" the east.
+pub fn area(sides: Str, months: [Month], gear: [Text]) -> Closure {
+  landmarks = cove().landmarks
+  edges = sides.words().map(side => {
+    Edge { from: landmarks[side[0] - 'A'], to: landmarks[side[1] - 'A'] }
+  })
+
+  Closure { edges, months, gear }
 }

@@ -1,0 +1,79 @@
+// What a set of closures protects, and what it costs each group.
+//
+// Everything is counted by visiting each square once and asking whether any closure covers it. No
+// figure is ever added up closure by closure, which is why overlaps aren't counted twice.
+import ./calendar { Month }
+import ./chart { Chart, Ground, Group, Terrain }
+import ./closure { Closure }
+import ./sight { Square }
+
+// Squares of one habitat. `protected` are under some closure, and `fully_protected` are those of
+// them that are closed all year to all gear, perhaps by several closures together.
+pub data Cover { total: Size, protected: Size, fully_protected: Size }
+
+// A group's catch in a year, and the months in which all of its grounds are closed to it.
+pub data Loss { group: Text, usual_grams: Int, lost_grams: Int, stranded_months: List<Month> }
+
+pub data Impact { reef: Cover, seagrass: Cover, losses: List<Loss> }
+
+pub fn assess(chart: Chart, closures: [Closure]) -> Impact {
+  Impact {
+    reef: cover(chart, :reef, closures),
+    seagrass: cover(chart, :seagrass, closures),
+    losses: chart.groups.map(group => loss(group, closures)),
+  }
+}
+
+fn cover(chart: Chart, habitat: Terrain, closures: [Closure]) -> Cover {
+  squares = chart.squares_where(terrain => terrain == habitat)
+  protected = squares.filter(square => is_protected(square, closures))
+  Cover {
+    total: squares.size,
+    protected: protected.size,
+    fully_protected: protected.count(square => is_fully_protected(square, chart.gear, closures)),
+  }
+}
+
+pub fn is_protected(square: Square, closures: [Closure]) -> Bool {
+  closures.any(closure => closure.is_in_force() and closure.contains(square))
+}
+
+fn is_fully_protected(square: Square, all_gear: [Text], closures: [Closure]) -> Bool {
+  Month.all.all(month => all_gear.all(gear => is_closed(square, month, gear, closures)))
+}
+
+pub fn is_closed(square: Square, month: Month, gear: Str, closures: [Closure]) -> Bool {
+  closures.any(closure => closure.contains(square) and closure.applies(month, gear))
+}
+
+fn loss(group: Group, closures: [Closure]) -> Loss {
+  Loss {
+    group: group.name,
+    usual_grams: group.grounds.sum(ground => usual_grams(ground)),
+    lost_grams: group.grounds.sum(ground => lost_grams(ground, closures)),
+    stranded_months: Month.all.filter(month => is_stranded(group, month, closures)),
+  }
+}
+
+fn usual_grams(ground: Ground) -> Int { ground.monthly_catch * 1000 * ground.months.size }
+
+// This rounds up, so that no loss is ever too small to be seen.
+fn lost_grams(ground: Ground, closures: [Closure]) -> Int {
+  closed = ground.months.sum(month => {
+    ground.squares.count(square => is_closed(square, month, ground.gear, closures))
+  })
+
+  squares = i128(ground.squares.size)
+  Int((i128(ground.monthly_catch) * 1000 * closed + squares - 1) / squares)
+}
+
+// A group isn't stranded in a month when it doesn't fish anyway.
+fn is_stranded(group: Group, month: Month, closures: [Closure]) -> Bool {
+  group.grounds.any(ground => ground.months.has(month))
+    and not group.grounds.any(ground => has_open_water(ground, month, closures))
+}
+
+fn has_open_water(ground: Ground, month: Month, closures: [Closure]) -> Bool {
+  ground.months.has(month)
+    and ground.squares.any(square => not is_closed(square, month, ground.gear, closures))
+}

@@ -1,0 +1,73 @@
+import ./samples { area, cove }
+
+fn lost_kilograms(closures: [Closure]) -> List<F64> {
+  assess(cove(), closures).losses.map(loss => F64(loss.lost_grams) / 1000.0)
+}
+
+fn stranded(closures: [Closure]) -> List<Text> {
+  assess(cove(), closures).losses.map(loss => calendar.brief(loss.stranded_months))
+}
+
+test "with no closures, nothing is protected and nobody loses" {
+  impact = assess(cove(), [])
+  expect impact.reef == Cover { total: 6, protected: 0, fully_protected: 0 }
+  expect impact.seagrass == Cover { total: 4, protected: 0, fully_protected: 0 }
+  expect impact.losses[0]
+    == Loss { group: "Netters", usual_grams: 800_000, lost_grams: 0, stranded_months: [] }
+}
+
+test "closing the west to everything takes the catch from there" {
+  west = area("AB", Month.all, ["nets", "traps"])
+  expect assess(cove(), [west]).reef == Cover { total: 6, protected: 4, fully_protected: 4 }
+  expect lost_kilograms([west]) == [200.0, 240.0]
+}
+
+test "a group is affected only if place, month and gear all match" {
+  expect lost_kilograms([area("AB", [:january], ["nets"])]) == [100.0, 0.0]
+  expect lost_kilograms([area("BA", [:january], ["nets"])]) == [0.0, 0.0]
+  expect lost_kilograms([area("AB", [:march], ["nets"])]) == [0.0, 0.0]
+  expect lost_kilograms([area("AB", [:january], ["traps"])]) == [0.0, 20.0]
+}
+
+test "one closure's month doesn't combine with another's gear" {
+  expect lost_kilograms([area("AB", [:january], ["traps"]), area("AB", [:june], ["nets"])])[0]
+    == 0.0
+}
+
+test "a closure that's inside another adds nothing" {
+  everywhere = area("AC", [:january, :february], ["nets", "traps"])
+  west = area("AB", [:february], ["nets"])
+  expect assess(cove(), [west, everywhere, west]) == assess(cove(), [everywhere])
+}
+
+test "closures protect a square fully if together they cover every month and all gear" {
+  nets = area("AB", Month.all, ["nets"])
+  traps = area("AC", Month.all, ["traps"])
+  expect assess(cove(), [nets, traps]).reef == Cover { total: 6, protected: 6, fully_protected: 4 }
+}
+
+test "a closure with no months or no gear protects nothing" {
+  expect assess(cove(), [area("AC", [], ["nets"]), area("AC", [:may], [])]) == assess(cove(), [])
+}
+
+test "a group is stranded in the months when all its grounds are closed, by any closures" {
+  west = area("AB", Month.all, ["nets"])
+  east = area("BA", [:february, :june], ["nets", "traps"])
+  expect stranded([west]) == ["Jan", "no months"]
+  expect stranded([west, east]) == ["Jan-Feb", "no months"]
+}
+
+test "a group with two kinds of gear is stranded only when both are closed" {
+  var chart = cove()
+  chart.groups[0].grounds.append(chart.groups[1].grounds)
+  expect assess(chart, [area("AC", [:january], ["nets"])]).losses[0].stranded_months == []
+  expect assess(chart, [area("AC", [:january], ["nets", "traps"])]).losses[0].stranded_months
+    == [:january]
+}
+
+test "the largest catch can be lost in full" {
+  var chart = cove()
+  chart.groups[1].grounds[0].monthly_catch = 1_000_000_000
+  expect assess(chart, [area("AC", Month.all, ["traps"])]).losses[1].lost_grams
+    == 12_000_000_000_000
+}

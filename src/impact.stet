@@ -5,6 +5,7 @@
 import ./calendar { Month }
 import ./chart { Chart, Ground, Group, Terrain }
 import ./closure { Closure }
+import ./share
 import ./sight { Square }
 
 // Squares of one habitat. `protected` are under some closure, and `fully_protected` are those of
@@ -22,6 +23,28 @@ pub fn assess(chart: Chart, closures: [Closure]) -> Impact {
     seagrass: cover(chart, :seagrass, closures),
     losses: chart.groups.map(group => loss(group, closures)),
   }
+}
+
+pub fn Loss.percent(self) -> Text { share.percent(@lost_grams, @usual_grams) }
+
+// The groups that give up the largest share of their own catch. Those that show the same percentage
+// are tied, so that nobody is singled out by a difference that the meeting can't see.
+pub fn Impact.hardest_hit(self) -> List<Loss> {
+  worst = @ranked_losses().first() else return []
+  @losses.filter(loss => loss.lost_grams > 0 and loss.percent() == worst.percent())
+}
+
+// Largest share first.
+pub fn Impact.ranked_losses(self) -> List<Loss> {
+  var ranked = @losses
+  ranked.sort_with(
+    (a, b) => i128(a.lost_grams) * b.usual_grams > i128(b.lost_grams) * a.usual_grams
+  )
+  ranked
+}
+
+pub fn Impact.stranded(self) -> List<Loss> {
+  @losses.filter(loss => not loss.stranded_months.is_empty())
 }
 
 fn cover(chart: Chart, habitat: Terrain, closures: [Closure]) -> Cover {

@@ -71,3 +71,16 @@ test "the largest catch can be lost in full" {
   expect assess(chart, [area("AC", Month.all, ["traps"])]).losses[1].lost_grams
     == 12_000_000_000_000
 }
+
+fn hardest_hit(closures: [Closure]) -> List<Text> {
+  assess(cove(), closures).hardest_hit().map(loss => loss.group)
+}
+
+test "who gives up the most goes by share and not by weight, and ties are all named" {
+  expect hardest_hit([]) == []
+
+  // The netters lose 300 of 800 kg, and the trappers 240 of 600.
+  expect hardest_hit([area("BA", [:march], ["nets"]), area("AB", Month.all, ["traps"])])
+    == ["Trappers"]
+  expect hardest_hit([area("AC", Month.all, ["nets", "traps"])]) == ["Netters", "Trappers"]
+}

@@ -43,3 +43,36 @@ pub fn nearest_line(landmarks: [Landmark], square: Square) -> Edge? {
 
   copy lines.min_by(line => F64(line.depth(square).abs()) / line.length())
 }
+
+// `columns` and `rows` are one step in that direction.
+pub table Compass | title: Str   | columns: Int | rows: Int {
+  north           | "north"      | 0            | -1
+  north_east      | "north-east" | 1            | -1
+  east            | "east"       | 1            | 0
+  south_east      | "south-east" | 1            | 1
+  south           | "south"      | 0            | 1
+  south_west      | "south-west" | -1           | 1
+  west            | "west"       | -1           | 0
+  north_west      | "north-west" | -1           | -1
+}
+
+// The point of the compass that leads most directly from the line into its closed side.
+pub fn Edge.closed_side(self) -> Compass {
+  east = @from.square.row - @to.square.row
+  south = @to.square.column - @from.square.column
+
+  // 5/12 is the slope of 22.6 degrees, which is about halfway between two points of the compass.
+  if east.abs() * 12 < south.abs() * 5 {
+    return if south > 0 { :south } else { :north }
+  }
+
+  if south.abs() * 12 < east.abs() * 5 {
+    return if east > 0 { :east } else { :west }
+  }
+
+  if south > 0 {
+    return if east > 0 { :south_east } else { :south_west }
+  }
+
+  if east > 0 { :north_east } else { :north_west }
+}

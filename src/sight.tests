@@ -25,3 +25,9 @@ test "a square snaps to the nearest line, however far apart its landmarks are" {
   expect (line.from.key, line.to.key) == ('A', 'B')
   expect nearest_line(landmarks[..1], Square { column: 5, row: 2 }) is none
 }
+
+test "the closed side is named by the nearest point of the compass" {
+  ends = [(9, 1), (5, 6), (-1, 9), (-5, 4), (-9, 0), (-1, -1), (0, -1), (2, -1)]
+  expect ends.map(end => Edge { from: mark('A', 0, 0), to: mark('B', end.0, end.1) }.closed_side())
+    == [:south, :south_west, :west, :north_west, :north, :north_east, :east, :south_east]
+}

@@ -1,0 +1,97 @@
+// A proposal in sentences, for reading aloud.
+import ./calendar { Month }
+import ./chart { Chart }
+import ./closure { Closure }
+import ./impact { Cover, Impact, Loss }
+import ./share
+import ./sight { Edge, Square }
+
+// Joins items as in "a, b and c".
+pub fn list(items: [Text]) -> Text {
+  last = items.last() else return ""
+  if items.size == 1 { last } else { "{items[..items.size - 1].join(", ")} and {last}" }
+}
+
+pub fn side(edge: Edge) -> Text {
+  "{edge.closed_side().title} of the sight line through {edge.from.name} and {edge.to.name}"
+}
+
+pub fn months(chosen: [Month]) -> Text {
+  if calendar.is_whole_year(chosen) { return "all year" }
+
+  list(calendar.seasons(chosen).map(season => {
+    if season.first == season.last { return "in {season.first.title}" }
+    "from the start of {season.first.title} to the end of {season.last.title}"
+  }))
+}
+
+pub fn gear(chart: Chart, banned: [Text]) -> Text {
+  if banned.is_empty() { return "no gear" }
+  if chart.gear.all(name => banned.has(name)) { "all gear" } else { list(banned) }
+}
+
+// Returns a line for each edge, between an opening line and the terms.
+pub fn describe_closure(chart: Chart, number: Int, area: Closure) -> List<Text> {
+  var lines: List<Text> = ["Closure {number} is all the water that lies"]
+  for at, edge in area.edges {
+    lines.push("  {side(edge)}{if at + 1 < area.edges.size { ", and" } else { "." }}")
+  }
+
+  if chart.sea().any(square => is_on_border(chart, square) and area.contains(square)) {
+    lines.push("It runs out to the edge of the map.")
+  }
+
+  lines.push(terms(chart, area))
+  lines
+}
+
+fn is_on_border(chart: Chart, square: Square) -> Bool {
+  [0, chart.columns() - 1].has(square.column) or [0, chart.rows() - 1].has(square.row)
+}
+
+fn terms(chart: Chart, area: Closure) -> Text {
+  if area.months.is_empty() { return "It covers no months, so it closes nothing." }
+  if area.gear.is_empty() { return "It covers no gear, so it closes nothing." }
+  "It is closed to {gear(chart, area.gear)} {months(area.months)}."
+}
+
+pub fn describe_impact(effects: Impact) -> List<Text> {
+  var lines: List<Text> = [
+    protection("reef", effects.reef),
+    protection("seagrass", effects.seagrass),
+  ]
+  lines.append(effects.ranked_losses().map(loss => cost(loss)))
+  lines.push(verdict(effects))
+  for loss in effects.stranded() {
+    lines.push("{loss.group} would have nowhere to fish {months(loss.stranded_months)}.")
+  }
+
+  lines
+}
+
+fn protection(habitat: Str, cover: Cover) -> Text {
+  if cover.total == 0 { return "The map has no {habitat}." }
+  at_all = share.percent(cover.protected, cover.total)
+  fully = share.percent(cover.fully_protected, cover.total)
+  "{at_all} of the {habitat} is under a closure, and {fully} is closed all year to all gear."
+}
+
+fn cost(loss: Loss) -> Text {
+  if loss.lost_grams == 0 { return "{loss.group} would give up nothing." }
+  weight = if loss.lost_grams < 1000 {
+    "less than 1"
+  } else {
+    "about {((loss.lost_grams + 500) / 1000).with_commas()}"
+  }
+
+  "{loss.group} would give up {loss.percent()} of their catch, or {weight} kg a year."
+}
+
+pub fn verdict(effects: Impact) -> Text {
+  names = effects.hardest_hit().map(loss => loss.group)
+  if names.is_empty() {
+    "Nobody gives up any catch."
+  } else {
+    "{list(names)} would give up the most."
+  }
+}

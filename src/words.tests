@@ -1,0 +1,39 @@
+import ./samples { area, cove }
+
+expect list(["a", "b", "c"]) == "a, b and c"
+
+expect months([:december, :january, :may])
+  == "in May and from the start of December to the end of January"
+
+test "a closure is described by its landmarks, months and gear" {
+  expect describe_closure(cove(), 2, area("BA AC", [:june], ["nets"])) == [
+    "Closure 2 is all the water that lies",
+    "  east of the sight line through the rock and the mast, and",
+    "  south of the sight line through the mast and the palm.",
+    "It runs out to the edge of the map.",
+    "It is closed to nets in June.",
+  ]
+}
+
+test "a closure that's bounded all round isn't said to run off the map" {
+  expect describe_closure(cove(), 1, area("BA CB", Month.all, ["traps", "nets"]))[3..]
+    == ["It is closed to all gear all year."]
+}
+
+test "a closure that isn't in force says so" {
+  expect describe_closure(cove(), 1, area("AB", [], ["nets"])).last()
+    == "It covers no months, so it closes nothing."
+  expect describe_closure(cove(), 1, area("AB", [:may], [])).last()
+    == "It covers no gear, so it closes nothing."
+}
+
+test "the effects name who gives up the most and who is stranded" {
+  expect describe_impact(impact.assess(cove(), [area("AB", Month.all, ["nets"])])) == [
+    "67% of the reef is under a closure, and 0% is closed all year to all gear.",
+    "0% of the seagrass is under a closure, and 0% is closed all year to all gear.",
+    "Netters would give up 25% of their catch, or about 200 kg a year.",
+    "Trappers would give up nothing.",
+    "Netters would give up the most.",
+    "Netters would have nowhere to fish in January.",
+  ]
+}

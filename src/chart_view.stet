@@ -1,0 +1,149 @@
+// Draws the map, scaled to fit. Every layer has a glyph of its own, so it reads without color too.
+import extra/tui { Color, Frame, Run, Style }
+import ./calendar { Month }
+import ./chart { Chart, Ground, Terrain }
+import ./closure { Closure }
+import ./impact
+import ./sight { Edge, Square }
+
+// What's drawn over the terrain. Only closures and grounds that apply in one of `months` are shown.
+pub data Layers {
+  months: List<Month>,
+  grounds: List<Ground> = [],
+  closures: List<Closure> = [],
+  lines: List<Edge> = [],
+  active_line: Edge? = none,
+  pointer: Square? = none,
+}
+
+data Cell { glyph: Char, style: Style }
+
+const closed_color = Color.numbered(88)
+const landmark_style = Style { color: :numbered(231), background: :numbered(16), bold: true }
+
+fn cell(glyph: Char, color: u8, background: u8) -> Cell {
+  Cell { glyph, style: Style { color: :numbered(color), background: :numbered(background) } }
+}
+
+table terrain_cell(terrain: Terrain) -> Cell {
+  :land     => cell('░', 101, 144)
+  :water    => cell(' ', 31, 24)
+  :reef     => cell('*', 217, 31)
+  :seagrass => cell('"', 120, 29)
+}
+
+fn closed(under: Cell, is_hatched: Bool) -> Cell {
+  if is_hatched { return cell('/', 167, 88) }
+  Cell { ..under, style: Style { ..under.style, background: closed_color } }
+}
+
+table ground_cell(is_lost: Bool) -> Cell {
+  false => cell('o', 231, 61)
+  true  => cell('x', 231, 160)
+}
+
+pub fn legend(has_grounds: Bool) -> List<Run> {
+  var entries: List<(Cell, Text)> = [
+    (terrain_cell(:reef), "reef"),
+    (terrain_cell(:seagrass), "seagrass"),
+    (closed(terrain_cell(:water), true), "closed"),
+  ]
+  if has_grounds {
+    entries.append([(ground_cell(false), "kept"), (ground_cell(true), "lost")])
+  }
+
+  entries.flat_map(((sample, name)) => {
+    [Run { text: "{sample.glyph}", style: sample.style }, Run { text: " {name} " }]
+  })
+}
+
+// A character is about twice as tall as it's wide. So it spans `scale` squares from west to east,
+// and twice as many from north to south.
+data Projection { scale: F64 }
+
+fn Projection.fit(chart: Chart, frame: Frame) -> Projection {
+  across = F64(chart.columns()) / F64(frame.columns)
+  down = F64(chart.rows()) / F64(frame.rows * 2)
+  Projection { scale: max(across, down) }
+}
+
+// The middle of a character, in squares from the map's north-west corner.
+fn Projection.point(self, column: Int, row: Int) -> (F64, F64) {
+  ((F64(column) + 0.5) * @scale, (F64(row) + 0.5) * @scale * 2.0)
+}
+
+fn Projection.square(self, column: Int, row: Int) -> Square {
+  (x, y) = @point(column, row)
+  Square { column: whole(x), row: whole(y) }
+}
+
+fn Projection.position(self, square: Square) -> (Int, Int) {
+  (whole((F64(square.column) + 0.5) / @scale), whole((F64(square.row) + 0.5) / @scale / 2.0))
+}
+
+fn whole(coordinate: F64) -> Int {
+  coordinate.floor().to_int() else panic("the scale is finite")
+}
+
+fn Projection.is_on_line(self, edge: Edge, column: Int, row: Int) -> Bool {
+  (x, y) = @point(column, row)
+  from = edge.from.square
+  across = F64(edge.to.square.column - from.column)
+  down = F64(edge.to.square.row - from.row)
+  depth = across * (y - F64(from.row) - 0.5) - down * (x - F64(from.column) - 0.5)
+  reach = max(across.abs() * 2.0, down.abs()) * @scale / 2.0
+  -reach < depth <= reach
+}
+
+pub fn draw(edit frame: Frame, chart: Chart, layers: Layers) {
+  if frame.columns == 0 or frame.rows == 0 { return }
+
+  projection = Projection.fit(chart, frame)
+  grounds = layers.grounds.map(ground => (ground, Set.of(ground.squares)))
+  in_season = layers.closures.filter(area => layers.months.any(month => area.months.has(month)))
+  for row in 0..frame.rows {
+    for column in 0..frame.columns {
+      square = projection.square(column, row)
+      terrain = chart.terrain_at(square) else continue
+      var drawn = terrain_cell(terrain)
+      if terrain != :land and impact.is_protected(square, in_season) {
+        drawn = closed(drawn, terrain == :water or (column + row) % 2 == 0)
+      }
+
+      fished = grounds.filter_map(((ground, squares)) => {
+        if squares.has(square) { is_lost(square, ground, layers) } else { none }
+      })
+
+      if not fished.is_empty() { drawn = ground_cell(fished.has(true)) }
+
+      drawn = with_lines(drawn, layers, edge => projection.is_on_line(edge, column, row))
+      frame.put(column, row, "{drawn.glyph}", drawn.style)
+    }
+  }
+
+  for landmark in chart.landmarks {
+    (column, row) = projection.position(landmark.square)
+    frame.put(column, row, "{landmark.key}", landmark_style)
+  }
+
+  if layers.pointer is some(square) {
+    (column, row) = projection.position(square)
+    frame.put(column, row, "+", Style { ..landmark_style, reverse: true })
+  }
+}
+
+// Returns none if the ground isn't fished in any of the months that are shown.
+fn is_lost(square: Square, ground: Ground, layers: Layers) -> Bool? {
+  months = ground.months.filter(month => layers.months.has(month))
+  if months.is_empty() { return none }
+  months.any(month => impact.is_closed(square, month, ground.gear, layers.closures))
+}
+
+fn with_lines(under: Cell, layers: Layers, is_here: fn(Edge) -> Bool) -> Cell {
+  if layers.active_line is some(edge) and is_here(edge) {
+    return Cell { glyph: '•', style: Style { ..under.style, color: :numbered(226), bold: true } }
+  }
+
+  if not layers.lines.any(edge => is_here(edge)) { return under }
+  Cell { glyph: '·', style: Style { ..under.style, color: :numbered(231), bold: true } }
+}

@@ -1,0 +1,40 @@
+import ./samples { area, cove }
+
+// Draws the cove with two characters for each square.
+fn picture(layers: Layers) -> List<Text> {
+  var frame = Frame.new((12, 4))
+  draw(edit frame, cove(), layers)
+  frame.text().lines().map(line => "{line}")
+}
+
+test "the terrain and the landmarks are drawn" {
+  expect picture(Layers { months: Month.all })
+    == [`░░░░░A░░░░░C`, `****  **""""`, `****  **""""`, `░░░░░B░░░░░░`]
+}
+
+test "closed water is hatched, in the months when it's closed" {
+  closures = [area("AB", [:may], ["nets"])]
+  expect picture(Layers { months: [:may], closures })[1] == `*/*///**""""`
+  expect picture(Layers { months: [:june], closures })[1] == `****  **""""`
+}
+
+test "a group's grounds are drawn in their season, as kept or lost" {
+  layers = Layers {
+    months: [:february],
+    grounds: cove().groups[0].grounds,
+    closures: [area("AB", [:february], ["nets"])],
+  }
+
+  expect picture(layers)[1] == "xxxx//oooooo"
+  expect picture(Layers { ..layers, months: [:january] })[1] == `oooo  **""""`
+}
+
+test "a sight line runs through its landmarks" {
+  line = area("BA", [], []).edges[0]
+  expect picture(Layers { months: [], active_line: line })[1] == `**** •**""""`
+}
+
+test "the map can be drawn at any size" {
+  var frame = Frame.new((each(0, 1, 7, 200), each(0, 1, 3, 60)))
+  draw(edit frame, cove(), Layers { months: Month.all, pointer: Square { column: 5, row: 3 } })
+}

@@ -37,4 +37,5 @@ test "a sight line runs through its landmarks" {
 test "the map can be drawn at any size" {
   var frame = Frame.new((each(0, 1, 7, 200), each(0, 1, 3, 60)))
   draw(edit frame, cove(), Layers { months: Month.all, pointer: Square { column: 5, row: 3 } })
+  expect frame.text().contains("+") == (frame.columns > 0 and frame.rows > 0)
 }

@@ -1,0 +1,42 @@
+"""Runs the built program, $PROGRAM, on a pseudo-terminal."""
+import fcntl
+import os
+import pty
+import select
+import struct
+import subprocess
+import termios
+
+
+class Terminal:
+    def __init__(self, *arguments):
+        self.keyboard, screen = pty.openpty()
+        fcntl.ioctl(screen, termios.TIOCSWINSZ, struct.pack("4H", 30, 100, 0, 0))
+        self.program = subprocess.Popen(
+            [os.environ["PROGRAM"], *arguments], stdin=screen, stdout=screen
+        )
+        os.close(screen)
+
+    def read(self):
+        if not select.select([self.keyboard], [], [], 60)[0]:
+            self.program.kill()
+            raise AssertionError("the program drew nothing for a minute")
+        try:
+            return os.read(self.keyboard, 65536)
+        except OSError:
+            return b""  # On Linux, this is how a read says that the program has ended.
+
+    def press(self, keys, expected):
+        """Types the keys, and waits for a word to be drawn."""
+        os.write(self.keyboard, keys.encode())
+        drawn = b""
+        while expected.encode() not in drawn:
+            output = self.read()
+            assert output, f"it ended without showing {expected}"
+            drawn += output
+
+    def quit(self):
+        os.write(self.keyboard, b"q")
+        while self.read():
+            pass
+        assert self.program.wait() == 0

@@ -1,0 +1,99 @@
+// The proposals on the table, each with its impact, and the way back through every change.
+import unicode
+import ./chart { Chart }
+import ./closure { Closure, Proposal }
+import ./impact { Impact }
+
+// Only `new` can make one, so the figures always belong to the proposal.
+pub type Assessed { pub readonly proposal: Proposal, pub readonly impact: Impact }
+
+pub fn Assessed.new(chart: Chart, take proposal: Proposal) -> Assessed {
+  effects = impact.assess(chart, proposal.closures)
+  Assessed { proposal, impact: effects }
+}
+
+type Table { entries: List<Frozen<Assessed>>, at: Size } where at < entries.size
+
+pub type Meeting { pub readonly chart: Frozen<Chart>, now: Table, past: List<Frozen<Table>> = [] }
+
+// There's always a proposal to draw on, so a new meeting begins with a blank one.
+pub fn Meeting.new(take chart: Chart, proposals: [Proposal]) -> Meeting {
+  var entries = proposals.map(proposal => Frozen.of(Assessed.new(chart, proposal)))
+  if entries.is_empty() { entries.push(blank(chart, "Proposal 1")) }
+  Meeting { chart: Frozen.of(chart), now: Table { entries, at: 0 } }
+}
+
+fn blank(chart: Chart, name: Str) -> Frozen<Assessed> {
+  Frozen.of(Assessed.new(chart, Proposal { name }))
+}
+
+pub fn Meeting.entries(self) -> [Frozen<Assessed>] { @now.entries }
+
+pub fn Meeting.position(self) -> Size { @now.at }
+
+pub fn Meeting.current(self) -> Frozen<Assessed> { @now.entries[@now.at] }
+
+pub fn Meeting.closures(self) -> List<Closure> { @current().proposal.closures }
+
+pub fn Meeting.proposals(self) -> List<Proposal> { @now.entries.map(entry => entry.proposal) }
+
+// Moves to a neighboring proposal, and around from the last to the first.
+pub fn Meeting.turn(edit self, step: Int) {
+  @now.at = (@now.at + step).floor_mod(@now.entries.size)
+}
+
+pub fn Meeting.set_closures(edit self, take closures: List<Closure>) {
+  @revise(Proposal { name: @current().proposal.name, closures })
+}
+
+// Returns false if the name is blank or is another proposal's.
+pub fn Meeting.rename(edit self, typed: Str) -> Bool {
+  name = unicode.trim(typed)
+  if name == @current().proposal.name { return true }
+  if name.is_empty() or @has_name(name) { return false }
+  @revise(Proposal { name, closures: @closures() })
+  true
+}
+
+// Adds a proposal at the end, and turns to it.
+pub fn Meeting.add(edit self, take closures: List<Closure>) {
+  var entries = @now.entries
+  entries.push(Frozen.of(Assessed.new(@chart, Proposal { name: @unused_name(), closures })))
+  at = entries.size - 1
+  @change(Table { entries, at })
+}
+
+pub fn Meeting.remove_current(edit self) {
+  var entries = @now.entries
+  _ = entries.remove(@now.at)
+  if entries.is_empty() { entries.push(blank(@chart, "Proposal 1")) }
+  at = min(@now.at, entries.size - 1)
+  @change(Table { entries, at })
+}
+
+// Takes back the last change, and turns to the proposal that it was made in. Returns false if there
+// isn't one.
+pub fn Meeting.undo(edit self) -> Bool {
+  before = @past.pop() else return false
+  @now = before.into_owned()
+  true
+}
+
+fn Meeting.revise(edit self, take proposal: Proposal) {
+  if proposal == @current().proposal { return }
+  var entries = @now.entries
+  entries[@now.at] = Frozen.of(Assessed.new(@chart, proposal))
+  @change(Table { entries, at: @now.at })
+}
+
+fn Meeting.change(edit self, take next: Table) { @past.push(Frozen.of(replace(edit @now, next))) }
+
+fn Meeting.has_name(self, name: Str) -> Bool {
+  @now.entries.any(entry => entry.proposal.name == name)
+}
+
+fn Meeting.unused_name(self) -> Text {
+  var number = @now.entries.size + 1
+  while @has_name("Proposal {number}") { number += 1 }
+  "Proposal {number}"
+}

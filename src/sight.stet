@@ -29,6 +29,14 @@ pub fn Edge.closes(self, square: Square) -> Bool { @depth(square) >= 0 }
 // The same line, with its other side closed.
 pub fn Edge.flipped(self) -> Edge { Edge { from: @to, to: @from } }
 
+// Whether the two closed sides face more than a right angle apart.
+pub fn Edge.opposes(self, other: Edge) -> Bool {
+  columns =
+    (@to.square.column - @from.square.column) * (other.to.square.column - other.from.square.column)
+  rows = (@to.square.row - @from.square.row) * (other.to.square.row - other.from.square.row)
+  columns + rows < 0
+}
+
 // The distance between the landmarks, in squares.
 pub fn Edge.length(self) -> F64 {
   F64(@to.square.column - @from.square.column).hypot(F64(@to.square.row - @from.square.row))

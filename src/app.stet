@@ -1,17 +1,36 @@
 // The state of the interface, and what the facilitator can do to it. There are no ports here.
 import ./calendar { Month }
-import ./chart { Chart, Group }
+import ./chart { Group }
+import ./closure { Closure }
+import ./draft { Draft, Slot }
+import ./meeting { Assessed, Meeting }
+
+pub type Mode = browsing | drawing(Draft)
 
 pub data App {
-  chart: Frozen<Chart>,
+  meeting: Meeting,
+  mode: Mode = :browsing,
+  // The selected closure and edge, if the proposal has any.
+  slot: Slot = Slot {},
   // These two only choose what's drawn on the map. The bars are always for the whole year.
   shown_group: Size? = none,
   shown_month: Month? = none,
+  // What to tell the facilitator, until the next key.
+  notice: Text = "",
 }
 
-pub fn App.new(take chart: Chart) -> App { App { chart: Frozen.of(chart) } }
+// The proposal as it's on the screen, with the edge that's being drawn.
+pub fn App.shown(self) -> Frozen<Assessed> {
+  if @mode is :drawing(draft) { draft.preview } else { @meeting.current() }
+}
 
-pub fn App.group(self) -> Group? { copy @chart.groups.get(try @shown_group) }
+pub fn App.shown_slot(self) -> Slot {
+  if @mode is :drawing(draft) { draft.slot } else { @slot }
+}
+
+pub fn App.closure(self) -> Closure? { copy @shown().proposal.closures.get(@shown_slot().closure) }
+
+pub fn App.group(self) -> Group? { copy @meeting.chart.groups.get(try @shown_group) }
 
 pub fn App.months(self) -> List<Month> {
   if @shown_month is some(month) { [month] } else { calendar.whole_year() }
@@ -20,10 +39,92 @@ pub fn App.months(self) -> List<Month> {
 // After the last group comes none.
 pub fn App.show_next_group(edit self) {
   next = if @shown_group is some(at) { at + 1 } else { 0 }
-  @shown_group = if next < @chart.groups.size { next } else { none }
+  @shown_group = if next < @meeting.chart.groups.size { next } else { none }
 }
 
 // After December comes the whole year.
 pub fn App.show_next_month(edit self) {
   @shown_month = Month.all.get(if @shown_month is some(month) { Int(month) + 1 } else { 0 })
+}
+
+pub fn App.select_next_closure(edit self, step: Int) {
+  count = @meeting.closures().size
+  if count > 0 {
+    @slot = Slot { closure: (@slot.closure + step).floor_mod(count) }
+  }
+}
+
+pub fn App.select_next_edge(edit self, step: Int) {
+  if @closure() is some(area) { @slot.edge = (@slot.edge + step).floor_mod(area.edges.size) }
+}
+
+pub fn App.begin_closure(edit self) {
+  @mode = :drawing(Draft.new_closure(@meeting.chart, @meeting.current().proposal))
+}
+
+pub fn App.begin_edge(edit self) {
+  if @closure() is none { return @begin_closure() }
+  @mode = :drawing(Draft.new_edge(@meeting.chart, @meeting.current().proposal, @slot.closure))
+}
+
+pub fn App.move_edge(edit self) {
+  if @closure() is not none {
+    @mode = :drawing(Draft.existing_edge(@meeting.current(), @slot))
+  }
+}
+
+pub fn App.fix_edge(edit self) {
+  :drawing(draft) = @mode else return
+  if draft.first is some(landmark) {
+    @notice = "Choose a second landmark to go with {landmark.name}."
+  } else if not draft.has_water(@meeting.chart) {
+    @notice = "No water lies inside these edges. Close the other side, or choose another line."
+  } else {
+    @meeting.set_closures(draft.preview.proposal.closures)
+    @slot = draft.slot
+    @mode = :browsing
+  }
+}
+
+pub fn App.remove_edge(edit self) {
+  area = @closure() else return
+  if area.edges.size == 1 {
+    @notice = "A closure needs an edge. Press x to remove the whole closure."
+    return
+  }
+
+  edges = area.edges[..@slot.edge] + area.edges[@slot.edge + 1..]
+  @replace_closure(Closure { ..area, edges })
+}
+
+pub fn App.remove_closure(edit self) {
+  if @closure() is none { return }
+  var closures = @meeting.closures()
+  _ = closures.remove(@slot.closure)
+  @meeting.set_closures(closures)
+  @settle_selection()
+  @notice = "The closure is removed. Press u to bring it back."
+}
+
+pub fn App.undo(edit self) {
+  @notice = if @meeting.undo() { "The last change is undone." } else { "There's nothing to undo." }
+  @settle_selection()
+}
+
+fn App.replace_closure(edit self, take area: Closure) {
+  var closures = @meeting.closures()
+  closures[@slot.closure] = area
+  @meeting.set_closures(closures)
+  @settle_selection()
+}
+
+// Moves the selection to the nearest closure and edge that still exist.
+fn App.settle_selection(edit self) {
+  closures = @meeting.closures()
+  if closures.is_empty() {
+    @slot = Slot {}
+  } else {
+    closure = min(@slot.closure, closures.size - 1)
+    @slot = Slot { closure, edge: min(@slot.edge, closures[closure].edges.size - 1) }
+  }
 }

@@ -10,6 +10,7 @@ import extra/term_ui as ui
 import ./app { App }
 import ./chart { Chart }
 import ./map_file
+import ./meeting { Meeting }
 import ./view
 
 // Draws no-fishing areas on MAP.
@@ -33,7 +34,9 @@ fn load_map(path: Path) -> Chart {
 // Takes over the terminal, runs the view until it ends, and then puts the terminal back.
 fn run_on_screen(edit app: App) -> ui.Ending {
   (ending, received) = terminal.full_screen(time_to_stop, screen => with ScreenIo = screen.io() {
-    ui.run(edit app, (edit draft, edit provider) => with ui.View = edit provider {
+    // Without Alt, a key that's pressed just after Esc isn't swallowed.
+    options = ui.Options { uses_mouse: false, uses_alt: false }
+    ui.run(edit app, options, (edit draft, edit provider) => with ui.View = edit provider {
       view.show(edit draft)
     })
   })
@@ -44,7 +47,7 @@ fn run_on_screen(edit app: App) -> ui.Ending {
 }
 
 fn run(options: Options) -> ui.Ending {
-  var app = App.new(load_map(options.map.path()))
+  var app = App { meeting: Meeting.new(load_map(options.map.path()), []) }
   run_on_screen(edit app) catch e { fail Failure { message: "can't use the terminal: {e}" } }
 }
 

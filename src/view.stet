@@ -1,25 +1,50 @@
-// The screen, and what each key does.
+// The whole screen: the banner, the title, what the mode shows, and the hints.
 import extra/term_ui as ui
-import extra/tui { Style }
+import extra/tui { Run, Style }
 import ./app { App }
-import ./chart_view { Layers }
+import ./banner
+import ./keys
+import ./table_view
 
+// Nothing here floats over the screen, so nothing can cover the banner.
 pub fn show(edit app: App) {
-  ui.label(" {app.chart.title}", style: Style { reverse: true, bold: true })
-  map(app)
-  ui.label("g grounds  s season  q quit")
-  if ui.is_pressed(:char('g')) { app.show_next_group() }
-  if ui.is_pressed(:char('s')) { app.show_next_month() }
-  if ui.is_pressed(:char('q')) { ui.quit() }
+  ui.with_size((columns, rows) => {
+    banner.show(stranded(app), columns, rows)
+    ui.column(height: :fill, () => {
+      ui.label(title(app), style: Style { reverse: true, bold: true })
+      table_view.show(app, columns)
+      footer(app, columns)
+    })
+  })
+
+  keys.listen(edit app)
 }
 
-fn map(app: App) {
-  group = app.group()
-  layers = Layers { months: app.months(), grounds: group?.grounds else [] }
-  season = app.shown_month?.title else "All year"
-  ui.column(width: :fill, () => {
-    ui.label(if group is some(shown) { "{season}: grounds of {shown.name}" } else { "{season}" })
-    ui.canvas((edit frame) => chart_view.draw(edit frame, app.chart, layers))
-    ui.styled_text(chart_view.legend(group is not none), wraps: false)
-  })
+fn stranded(app: App) -> List<Text> {
+  [banner.names(app.shown().impact)].filter_map(names => names)
+}
+
+fn title(app: App) -> Text {
+  place = "{app.meeting.position() + 1} of {app.meeting.entries().size}"
+  " {app.meeting.chart.title} · {app.shown().proposal.name} ({place})"
+}
+
+fn footer(app: App, columns: Size) {
+  if not app.notice.is_empty() {
+    ui.text(app.notice, style: Style { color: :yellow, bold: true })
+  }
+
+  var line = List<Run>()
+  for (key, action) in keys.hints(app.mode) {
+    hint = [Run { text: key, style: Style { color: :cyan, bold: true } }, Run { text: " {action}" }]
+    if tui.row_width(line) + tui.row_width(hint) > columns {
+      ui.styled_text(replace(edit line, []), wraps: false)
+    }
+
+    line.extend(hint)
+    line.push(Run { text: "  " })
+  }
+
+  _ = line.pop()
+  ui.styled_text(line, wraps: false)
 }

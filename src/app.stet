@@ -4,8 +4,9 @@ import ./chart { Group }
 import ./closure { Closure }
 import ./draft { Draft, Slot }
 import ./meeting { Assessed, Meeting }
+import ./terms { Cursor }
 
-pub type Mode = browsing | drawing(Draft)
+pub type Mode = browsing | drawing(Draft) | setting_terms(Cursor)
 
 pub data App {
   meeting: Meeting,
@@ -104,6 +105,21 @@ pub fn App.remove_closure(edit self) {
   @meeting.set_closures(closures)
   @settle_selection()
   @notice = "The closure is removed. Press u to bring it back."
+}
+
+pub fn App.begin_terms(edit self) {
+  if @closure() is not none { @mode = :setting_terms(:month(:january)) }
+}
+
+pub fn App.toggle_term(edit self, cursor: Cursor) {
+  if @closure() is some(area) {
+    @replace_closure(terms.toggled(area, cursor, @meeting.chart.gear))
+  }
+}
+
+pub fn App.toggle_row_of_terms(edit self, cursor: Cursor) {
+  area = @closure() else return
+  @replace_closure(terms.row_toggled(area, cursor, @meeting.chart.gear))
 }
 
 pub fn App.undo(edit self) {

@@ -4,6 +4,7 @@ import extra/tui { Key }
 import ./app { App, Mode }
 import ./chart { Chart }
 import ./draft { Draft }
+import ./terms { Cursor }
 
 // Each hint is a key and what it does.
 pub fn hints(mode: Mode) -> List<(Str, Str)> {
@@ -11,6 +12,7 @@ pub fn hints(mode: Mode) -> List<(Str, Str)> {
     :browsing => [
       ("n", "new closure"),
       ("e", "add edge"),
+      ("t", "months and gear"),
       ("g", "grounds"),
       ("s", "season"),
       ("u", "undo"),
@@ -22,6 +24,12 @@ pub fn hints(mode: Mode) -> List<(Str, Str)> {
       ("Space", "other side"),
       ("Enter", "fix"),
       ("Esc", "cancel"),
+    ]
+    :setting_terms(_) => [
+      ("Arrows", "move"),
+      ("Space", "tick"),
+      ("a", "all or none"),
+      ("Enter", "done"),
     ]
   }
 }
@@ -48,6 +56,7 @@ fn press(edit app: App, key: Key) {
       :escape => app.mode = :browsing
       else => app.notice = while_drawing(edit draft, app.meeting.chart, key) else ""
     }
+    :setting_terms(cursor) => while_setting_terms(edit app, copy cursor, key)
   }
 }
 
@@ -58,6 +67,7 @@ fn while_browsing(edit app: App, key: Key) {
     :char('m') => app.move_edge()
     :backspace | :delete => app.remove_edge()
     :char('x') => app.remove_closure()
+    :char('t') => app.begin_terms()
     :tab => app.select_next_closure(1)
     :up => app.select_next_edge(-1)
     :down => app.select_next_edge(1)
@@ -84,4 +94,16 @@ fn while_drawing(edit draft: Draft, chart: Chart, key: Key) -> Text? {
   }
 
   none
+}
+
+fn while_setting_terms(edit app: App, cursor: Cursor, key: Key) {
+  match key {
+    :left => app.mode = :setting_terms(cursor.moved(-1, app.meeting.chart.gear))
+    :right => app.mode = :setting_terms(cursor.moved(1, app.meeting.chart.gear))
+    :up | :down | :tab => app.mode = :setting_terms(cursor.other_row())
+    :char(' ') => app.toggle_term(cursor)
+    :char('a') => app.toggle_row_of_terms(cursor)
+    :enter | :escape | :char('t') => app.mode = :browsing
+    else => {}
+  }
 }

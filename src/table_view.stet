@@ -3,10 +3,11 @@ import extra/term_ui as ui
 import extra/tui { Run, Style }
 import ./app { App }
 import ./bars
-import ./calendar
+import ./calendar { Month }
 import ./chart_view { Layers }
 import ./closure { Closure }
 import ./draft { Draft }
+import ./terms { Cursor }
 import ./words
 
 const edge_rows = 3
@@ -20,10 +21,13 @@ pub fn show(app: App, columns: Size) {
   })
 
   if app.mode is :drawing(draft) { return drawing_details(app, draft, columns) }
-  ui.column(height: :fixed(edge_rows + 1), () => {
-    if app.closure() is some(area) { return closure_details(app, area) }
-    ui.label("This proposal has no closures yet. Press n to draw one.")
-  })
+  area = app.closure() else return details(
+    [[Run { text: "There are no closures yet. Press n to draw one." }]],
+    columns,
+  )
+
+  if app.mode is :setting_terms(cursor) { return terms_details(app, area, cursor, columns) }
+  ui.column(height: :fixed(edge_rows + 1), () => closure_details(app, area))
 }
 
 fn map(app: App) {
@@ -52,10 +56,14 @@ fn layers(app: App) -> Layers {
   shown
 }
 
-fn closure_details(app: App, area: Closure) {
+fn closure_heading(app: App, area: Closure) -> Run {
   place = "{app.slot.closure + 1} of {app.meeting.closures().size}"
-  terms = "{calendar.brief(area.months)}, {words.gear(app.meeting.chart, area.gear)}"
-  ui.label("Closure {place}: {terms}", style: Style { bold: true })
+  covered = "{calendar.brief(area.months)}; {words.gear(app.meeting.chart, area.gear)}"
+  Run { text: "Closure {place}: {covered}", style: Style { bold: true } }
+}
+
+fn closure_details(app: App, area: Closure) {
+  ui.styled_text([closure_heading(app, area)], wraps: false)
 
   first = max(app.slot.edge + 1 - edge_rows, 0)
   for at in first..min(first + edge_rows, area.edges.size) {
@@ -74,11 +82,32 @@ fn drawing_details(app: App, draft: Draft, columns: Size) {
     "Closing {words.side(draft.edge())}"
   }
 
-  // This is as tall as a closure's details if that's enough, so that the map keeps its size.
   key = app.meeting.chart.landmarks.map(mark => "{mark.key}\u{a0}{mark.name}").join("   ")
-  rows = [status, key].sum(text => tui.wrap([Run { text }], columns).size)
+  details([[Run { text: status, style: selected_style }], [Run { text: key }]], columns)
+}
+
+fn terms_details(app: App, area: Closure, cursor: Cursor, columns: Size) {
+  months = Month.all.flat_map(month => {
+    box(month.short, area.months.has(month), cursor == :month(month))
+  })
+
+  var gear = List<Run>()
+  for at, name in app.meeting.chart.gear {
+    gear.append(box(name, area.gear.has(name), cursor == :gear(at)))
+  }
+
+  details([[closure_heading(app, area)], months, gear], columns)
+}
+
+fn box(title: Str, is_ticked: Bool, has_cursor: Bool) -> List<Run> {
+  style = Style { color: if is_ticked { :yellow } else { :usual }, reverse: has_cursor }
+  [Run { text: "{if is_ticked { "■" } else { "□" }}\u{a0}{title}", style }, Run { text: " " }]
+}
+
+// This is as tall as a closure's details if that's enough, so that the map keeps its size.
+fn details(paragraphs: [List<Run>], columns: Size) {
+  rows = paragraphs.sum(runs => tui.wrap(runs, columns).size)
   ui.column(height: :fixed(max(rows, edge_rows + 1)), () => {
-    ui.text(status, style: selected_style)
-    ui.text(key)
+    for runs in paragraphs { ui.styled_text(runs) }
   })
 }

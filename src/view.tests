@@ -31,7 +31,7 @@ test "the bars and the banner follow an edge before it's fixed" {
 
 test "Esc drops the edge, and Enter fixes it" {
   expect screen_after("nab\x1b") == screen_after("")
-  expect screen_after("nab\r").contains("Closure 1 of 1: all year, all gear")
+  expect screen_after("nab\r").contains("Closure 1 of 1: all year; all gear")
 }
 
 test "an edge isn't fixed halfway through its letters, or with no water inside" {
@@ -51,4 +51,16 @@ test "the selected closure is removed, and undo brings it back" {
   expect screen_after("nab\rnac\r\tx").contains("> 1/1 south of")
   expect screen_after("nab\rnac\r\txu").contains("Closure 1 of 2")
   expect screen_after("u").contains("There's nothing to undo.")
+}
+
+test "months and gear are ticked one by one, or a row at a time" {
+  expect screen_after("nab\rt ").contains("Closure 1 of 1: Feb-Dec; all gear")
+  expect screen_after("nab\rta \x1b[D \t\x1b[C \r").contains("Closure 1 of 1: Dec-Jan; nets")
+  expect screen_after("nab\rta\ta").contains("Closure 1 of 1: no months; no gear")
+  expect screen_after("nab\rt a\t a\r") == screen_after("nab\r")
+}
+
+test "opening a month or a kind of gear takes a group off the banner" {
+  expect screen_after("nab\rt").starts_with("NO GROUNDS LEFT: Netters (Jan)")
+  expect screen_after(each("nab\rt ", "nab\rt\t ")).starts_with("No group is left")
 }

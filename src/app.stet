@@ -6,7 +6,7 @@ import ./draft { Draft, Slot }
 import ./meeting { Assessed, Meeting }
 import ./terms { Cursor }
 
-pub type Mode = browsing | drawing(Draft) | setting_terms(Cursor)
+pub type Mode = browsing | drawing(Draft) | setting_terms(Cursor) | renaming(Text) | comparing
 
 pub data App {
   meeting: Meeting,
@@ -120,6 +120,32 @@ pub fn App.toggle_term(edit self, cursor: Cursor) {
 pub fn App.toggle_row_of_terms(edit self, cursor: Cursor) {
   area = @closure() else return
   @replace_closure(terms.row_toggled(area, cursor, @meeting.chart.gear))
+}
+
+pub fn App.turn(edit self, step: Int) {
+  @meeting.turn(step)
+  @slot = Slot {}
+}
+
+pub fn App.add_proposal(edit self, take closures: List<Closure>) {
+  @meeting.add(closures)
+  @settle_selection()
+}
+
+pub fn App.remove_proposal(edit self) {
+  @notice = "{@meeting.current().proposal.name} is removed. Press u to bring it back."
+  @meeting.remove_current()
+  @slot = Slot {}
+}
+
+pub fn App.finish_renaming(edit self) {
+  :renaming(name) = @mode else return
+  if @meeting.rename(name) {
+    @mode = :browsing
+    @notice.clear()
+  } else {
+    @notice = "A proposal needs a name of its own."
+  }
 }
 
 pub fn App.undo(edit self) {

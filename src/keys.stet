@@ -13,6 +13,8 @@ pub fn hints(mode: Mode) -> List<(Str, Str)> {
       ("n", "new closure"),
       ("e", "add edge"),
       ("t", "months and gear"),
+      ("p", "new proposal"),
+      ("c", "compare"),
       ("g", "grounds"),
       ("s", "season"),
       ("u", "undo"),
@@ -31,6 +33,8 @@ pub fn hints(mode: Mode) -> List<(Str, Str)> {
       ("a", "all or none"),
       ("Enter", "done"),
     ]
+    :renaming(_) => [("Enter", "rename"), ("Esc", "cancel")]
+    :comparing => [("←→", "choose a proposal"), ("↑↓", "scroll"), ("Enter", "back to the map")]
   }
 }
 
@@ -57,6 +61,8 @@ fn press(edit app: App, key: Key) {
       else => app.notice = while_drawing(edit draft, app.meeting.chart, key) else ""
     }
     :setting_terms(cursor) => while_setting_terms(edit app, copy cursor, key)
+    :renaming(_) => if key is :escape { app.mode = :browsing }
+    :comparing => while_reviewing(edit app, key)
   }
 }
 
@@ -71,6 +77,13 @@ fn while_browsing(edit app: App, key: Key) {
     :tab => app.select_next_closure(1)
     :up => app.select_next_edge(-1)
     :down => app.select_next_edge(1)
+    :left => app.turn(-1)
+    :right => app.turn(1)
+    :char('p') => app.add_proposal([])
+    :char('d') => app.add_proposal(app.meeting.closures())
+    :char('r') => app.mode = :renaming("")
+    :char('X') => app.remove_proposal()
+    :char('c') => app.mode = :comparing
     :char('g') => app.show_next_group()
     :char('s') => app.show_next_month()
     :char('u') => app.undo()
@@ -104,6 +117,16 @@ fn while_setting_terms(edit app: App, cursor: Cursor, key: Key) {
     :char(' ') => app.toggle_term(cursor)
     :char('a') => app.toggle_row_of_terms(cursor)
     :enter | :escape | :char('t') => app.mode = :browsing
+    else => {}
+  }
+}
+
+fn while_reviewing(edit app: App, key: Key) {
+  match key {
+    :left => app.turn(-1)
+    :right => app.turn(1)
+    :enter | :escape | :char('c') => app.mode = :browsing
+    :char('q') => ui.quit()
     else => {}
   }
 }

@@ -3,16 +3,22 @@ import extra/term_ui as ui
 import extra/tui { Run, Style }
 import ./app { App }
 import ./banner
+import ./compare_view
 import ./keys
 import ./table_view
 
 // Nothing here floats over the screen, so nothing can cover the banner.
 pub fn show(edit app: App) {
   ui.with_size((columns, rows) => {
-    banner.show(stranded(app), columns, rows)
+    banner.show(stranded(app, columns), columns, rows)
     ui.column(height: :fill, () => {
       ui.label(title(app), style: Style { reverse: true, bold: true })
-      table_view.show(app, columns)
+      match app.mode {
+        :browsing | :drawing(_) | :setting_terms(_) | :renaming(_) => table_view.show(app, columns)
+        :comparing => compare_view.show(app.meeting, columns)
+      }
+
+      if app.mode is :renaming(_) { name_input(edit app) }
       footer(app, columns)
     })
   })
@@ -20,8 +26,21 @@ pub fn show(edit app: App) {
   keys.listen(edit app)
 }
 
-fn stranded(app: App) -> List<Text> {
-  [banner.names(app.shown().impact)].filter_map(names => names)
+// Covers every proposal that's on the screen.
+fn stranded(app: App, columns: Size) -> List<Text> {
+  if app.mode is not :comparing { return [banner.names(app.shown().impact) else return []] }
+
+  compare_view.visible(app.meeting, columns)
+    .filter_map(entry => { "{try banner.names(entry.impact)} in {entry.proposal.name}" })
+}
+
+fn name_input(edit app: App) {
+  ui.row(() => {
+    ui.label("New name: ")
+    if edit app.mode is :renaming(name) and ui.text_input("name", edit name) {
+      app.finish_renaming()
+    }
+  })
 }
 
 fn title(app: App) -> Text {

@@ -64,3 +64,29 @@ test "opening a month or a kind of gear takes a group off the banner" {
   expect screen_after("nab\rt").starts_with("NO GROUNDS LEFT: Netters (Jan)")
   expect screen_after(each("nab\rt ", "nab\rt\t ")).starts_with("No group is left")
 }
+
+test "proposals are added, copied, renamed and removed" {
+  expect screen_after("nab\rp").contains("Proposal 2 (2 of 2)")
+  expect screen_after("nab\rp").contains("no closures yet")
+  expect screen_after("nab\rdrQuiet quay\r").contains("Quiet quay (2 of 2)")
+  expect screen_after("nab\rd").contains("Closure 1 of 1")
+  expect screen_after("prProposal 1\r").contains("A proposal needs a name of its own.")
+  expect screen_after("rNo\x1b") == screen_after("")
+  expect screen_after("nab\rp\x1b[DX").contains("Proposal 2 (1 of 1)")
+  expect screen_after("nab\rXu").contains("Closure 1 of 1")
+}
+
+test "proposals are compared side by side, and the banner covers each of them" {
+  screen = screen_after("nab\rdm \rc")
+  expect screen.starts_with(
+    "NO GROUNDS LEFT: Netters (Jan) in Proposal 1; Netters (Mar) in Proposal 2"
+  )
+  expect screen.lines()
+    .any(line => line.words().filter(word => word.ends_with("%")) == ["67%", "33%"])
+  expect screen.contains("west of") and screen.contains("east of")
+}
+
+test "proposals that don't fit side by side are reached by the arrows" {
+  expect not screen_after("pppc").contains("Proposal 3")
+  expect screen_after("pppc\x1b[D").contains("Proposal 1")
+}

@@ -1,0 +1,73 @@
+// Proposals side by side, each with its bars and its boundaries.
+import extra/term_ui as ui
+import extra/tui { Style }
+import ./bars
+import ./meeting { Assessed, Meeting }
+import ./words
+
+const label_columns = 14
+const min_proposal_columns = 19
+const gap = 2
+const heading_style = Style { bold: true }
+
+// Returns the range of proposals that fits on the screen and includes the current one.
+fn page(meeting: Meeting, columns: Size) -> (Size, Size) {
+  size = max((columns - label_columns - 1) / (min_proposal_columns + gap), 1)
+  first = meeting.position() / size * size
+  (first, min(first + size, meeting.entries().size))
+}
+
+pub fn visible(meeting: Meeting, columns: Size) -> List<Frozen<Assessed>> {
+  (first, end) = page(meeting, columns)
+  meeting.entries()[first..end]
+}
+
+pub fn show(meeting: Meeting, columns: Size) {
+  entries = visible(meeting, columns)
+  selected = meeting.position() - page(meeting, columns).0
+
+  // One column is left for the scroll bar.
+  width = max((columns - label_columns - 1) / entries.size - gap, 0)
+  line("", entries.size, width, at => {
+    ui.label(entries[at].proposal.name, style: Style { ..heading_style, reverse: at == selected })
+  })
+
+  ui.scroll("comparison", () => {
+    ui.label("Habitat protected (█ all year, all gear  ▒ in part)", style: heading_style)
+    line("Reef", entries.size, width, at => {
+      ui.styled_text(bars.for_cover(entries[at].impact.reef, width), wraps: false)
+    })
+
+    line("Seagrass", entries.size, width, at => {
+      ui.styled_text(bars.for_cover(entries[at].impact.seagrass, width), wraps: false)
+    })
+
+    ui.label("Share of catch displaced", style: heading_style)
+    for number, group in meeting.chart.groups {
+      line(group.name, entries.size, width, at => {
+        ui.styled_text(bars.for_loss(entries[at].impact.losses[number], width), wraps: false)
+      })
+    }
+
+    line("", entries.size, width, at => {
+      ui.text(words.verdict(entries[at].impact), style: Style { color: :yellow })
+    })
+
+    ui.label("")
+    line("Boundaries", entries.size, width, at => {
+      for number, area in entries[at].proposal.closures {
+        ui.text(
+          words.describe_closure(meeting.chart, number + 1, area).map(text => text.trim()).join(" ")
+        )
+        ui.label("")
+      }
+    })
+  })
+}
+
+fn line(label: Str, count: Size, width: Size, cell: fn(Size)) {
+  ui.row(gap: gap, () => {
+    ui.text(label, width: :fixed(label_columns))
+    for at in 0..count { ui.column(width: :fixed(width), () => cell(at)) }
+  })
+}

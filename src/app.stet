@@ -6,7 +6,14 @@ import ./draft { Draft, Slot }
 import ./meeting { Assessed, Meeting }
 import ./terms { Cursor }
 
-pub type Mode = browsing | drawing(Draft) | setting_terms(Cursor) | renaming(Text) | comparing
+pub type Mode =
+  | browsing
+  | drawing(Draft)
+  | setting_terms(Cursor)
+  | renaming(Text)
+  | comparing
+  | reading_aloud
+  | showing_help
 
 pub data App {
   meeting: Meeting,

@@ -15,9 +15,11 @@ pub fn hints(mode: Mode) -> List<(Str, Str)> {
       ("t", "months and gear"),
       ("p", "new proposal"),
       ("c", "compare"),
+      ("w", "words"),
       ("g", "grounds"),
       ("s", "season"),
       ("u", "undo"),
+      ("?", "all keys"),
       ("q", "quit"),
     ]
     :drawing(_) => [
@@ -34,7 +36,12 @@ pub fn hints(mode: Mode) -> List<(Str, Str)> {
       ("Enter", "done"),
     ]
     :renaming(_) => [("Enter", "rename"), ("Esc", "cancel")]
-    :comparing => [("←→", "choose a proposal"), ("↑↓", "scroll"), ("Enter", "back to the map")]
+    :showing_help => [("↑↓", "scroll"), ("Enter", "back to the map")]
+    :comparing | :reading_aloud => [
+      ("←→", "choose a proposal"),
+      ("↑↓", "scroll"),
+      ("Enter", "back to the map"),
+    ]
   }
 }
 
@@ -62,7 +69,8 @@ fn press(edit app: App, key: Key) {
     }
     :setting_terms(cursor) => while_setting_terms(edit app, copy cursor, key)
     :renaming(_) => if key is :escape { app.mode = :browsing }
-    :comparing => while_reviewing(edit app, key)
+    :comparing | :reading_aloud => while_reviewing(edit app, key)
+    :showing_help => app.mode = :browsing
   }
 }
 
@@ -84,6 +92,8 @@ fn while_browsing(edit app: App, key: Key) {
     :char('r') => app.mode = :renaming("")
     :char('X') => app.remove_proposal()
     :char('c') => app.mode = :comparing
+    :char('w') => app.mode = :reading_aloud
+    :char('?') => app.mode = :showing_help
     :char('g') => app.show_next_group()
     :char('s') => app.show_next_month()
     :char('u') => app.undo()
@@ -125,7 +135,9 @@ fn while_reviewing(edit app: App, key: Key) {
   match key {
     :left => app.turn(-1)
     :right => app.turn(1)
-    :enter | :escape | :char('c') => app.mode = :browsing
+    :char('c') => app.mode = :comparing
+    :char('w') => app.mode = :reading_aloud
+    :enter | :escape => app.mode = :browsing
     :char('q') => ui.quit()
     else => {}
   }

@@ -5,6 +5,7 @@ import ./app { App }
 import ./banner
 import ./compare_view
 import ./keys
+import ./pages
 import ./table_view
 
 // Nothing here floats over the screen, so nothing can cover the banner.
@@ -16,6 +17,8 @@ pub fn show(edit app: App) {
       match app.mode {
         :browsing | :drawing(_) | :setting_terms(_) | :renaming(_) => table_view.show(app, columns)
         :comparing => compare_view.show(app.meeting, columns)
+        :reading_aloud => pages.read_aloud(app.meeting.chart, app.meeting.current())
+        :showing_help => pages.help()
       }
 
       if app.mode is :renaming(_) { name_input(edit app) }

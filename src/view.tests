@@ -1,13 +1,17 @@
 // A Session runs the view with no terminal.
+import ./impact
 import ./meeting { Meeting }
 import ./samples { cove }
+
+fn render(edit session: ui.Session, edit app: App) -> Text {
+  session.render((edit provider) => with ui.View = edit provider { show(edit app) }).text()
+}
 
 // Returns the text on the screen after these keys are typed.
 fn screen_after(keys: Str) -> Text {
   var app = App { meeting: Meeting.new(cove(), []) }, session = ui.Session.new((80, 24))
   session.send_keys(keys, uses_alt: false)
-  frame = session.render((edit provider) => with ui.View = edit provider { show(edit app) })
-  frame.text()
+  render(edit session, edit app)
 }
 
 test "the map is shown" {
@@ -89,4 +93,55 @@ test "proposals are compared side by side, and the banner covers each of them" {
 test "proposals that don't fit side by side are reached by the arrows" {
   expect not screen_after("pppc").contains("Proposal 3")
   expect screen_after("pppc\x1b[D").contains("Proposal 1")
+}
+
+test "a proposal is shown in words" {
+  screen = screen_after("nab\rw")
+  expect screen.contains("Proposal 1 has 1 closure.")
+  expect screen.contains("west of the sight line through the mast and the rock.")
+  expect screen.contains("Netters would have nowhere to fish in January.")
+  expect screen_after("nab\rw\r") == screen_after("nab\r")
+}
+
+test "? lists the keys" {
+  expect screen_after("?").contains("Move the selected edge")
+  expect screen_after("?\r") == screen_after("")
+}
+
+test "stranded groups are named on every screen, even a small one" {
+  var app = App { meeting: Meeting.new(cove(), []) }
+  var session = ui.Session.new(each((24, 8), (40, 6), (80, 2), (80, 24), (200, 60)))
+  session.send_keys("nac\r" + each("", "m", "t", "r", "c", "w", "?", "\x7f"))
+  screen = render(edit session, edit app)
+  expect screen.replace("\n", " ")
+    .words()
+    .list()
+    .join(" ")
+    .contains("Netters (Jan-Mar), Trappers (all year)")
+}
+
+test "no screen crashes for lack of room" {
+  var app = App { meeting: Meeting.new(cove(), []) }
+  var session = ui.Session.new((each(0, 1, 2, 15), each(0, 1, 5)))
+  session.send_keys("nac\r" + each("", "m", "t", "r", "c", "w", "?"))
+  _ = render(edit session, edit app)
+  expect app.meeting.closures().size == 1
+}
+
+const key_choices: List<Text> = [
+  "n", "e", "m", "t", "x", "p", "d", "r", "X", "c", "w", "g", "s", "u", "?", "a", "b", " ", "\r",
+  "\t", "\x1b", "\x7f", "\x1b[A", "\x1b[B", "\x1b[C", "\x1b[D", "\x1b[Z", "nab\r", "nca\r", "ebc\r",
+]
+
+test "whatever is pressed, the figures are current and the stranded are named" (choices: [u8; 30]) {
+  set_time_limit(120s)
+  var app = App { meeting: Meeting.new(cove(), []) }, session = ui.Session.new((80, 24))
+  for choice in choices {
+    session.send_keys(key_choices[choice % key_choices.size], uses_alt: false)
+    screen = render(edit session, edit app)
+    effects = impact.assess(app.meeting.chart, app.shown().proposal.closures)
+    expect app.shown().impact == effects
+    expect app.closure() is not none or app.shown().proposal.closures.is_empty()
+    for loss in effects.stranded() { expect screen.cut_text("Cove ·").0.contains(loss.group) }
+  }
 }

@@ -1,0 +1,49 @@
+// The screens that are only text: a proposal to read aloud, and the list of keys.
+import extra/term_ui as ui
+import extra/tui { Style }
+import ./chart { Chart }
+import ./meeting { Assessed }
+import ./words
+
+const heading_style = Style { bold: true }
+
+const help_text = """
+  Closures
+    n          Draw a new closure
+    e          Add an edge to the selected closure
+    m          Move the selected edge
+    Backspace  Remove the selected edge
+    t          Set the months and the gear
+    x          Remove the selected closure
+    Tab, ↑ ↓   Select a closure, or one of its edges
+  Proposals
+    p, d       Start a blank proposal, or a copy of this one
+    r, X       Rename this proposal, or remove it
+    ← →        Turn to another proposal
+    c          Compare the proposals side by side
+    w          Show this proposal in words, to read aloud
+  At the table
+    g          Show the next group's grounds on the map
+    s          Show the next month on the map. The bars stay on the whole year
+    u          Undo the last change
+    q          Quit
+  """
+
+pub fn help() { ui.scroll("help", () => ui.text(help_text)) }
+
+pub fn read_aloud(chart: Chart, entry: Assessed) {
+  closures = entry.proposal.closures
+
+  // Each proposal has its own name here, so that the next one is read from its top.
+  ui.scroll("words of {entry.proposal.name}", () => ui.column(gap: 1, padding: (1, 1), () => {
+    ui.text(
+      "{entry.proposal.name} has {closures.size.with_noun("closure", "closures")}.",
+      style: heading_style,
+    )
+    for at, area in closures {
+      ui.text(words.describe_closure(chart, at + 1, area).join("\n"))
+    }
+
+    ui.text(words.describe_impact(entry.impact).join("\n"))
+  }))
+}

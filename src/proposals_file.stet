@@ -1,0 +1,66 @@
+// Proposals as JSON. Landmarks and gear are saved by name, so a corrected map can still be used
+// with them, and no figures are saved, so none can go stale.
+import json { Json }
+import ./calendar { Month }
+import ./chart { Chart }
+import ./closure { Closure, Proposal }
+import ./sight { Edge, Landmark }
+
+data SavedFile { proposals: List<SavedProposal> }
+data SavedProposal { name: Text, closures: List<SavedClosure> }
+data SavedClosure { edges: List<SavedEdge>, months: List<Month>, gear: List<Text> }
+
+// As in an Edge, the right-hand side is closed, looking from `from` toward `to`.
+data SavedEdge { from: Text, to: Text }
+
+SavedFile is Json { is_saved = true }
+
+pub data Unreadable { message: Text }
+
+pub fn encode(proposals: [Proposal]) -> Text {
+  saved = proposals.map(proposal => SavedProposal {
+    name: proposal.name,
+    closures: proposal.closures.map(area => SavedClosure {
+      edges: area.edges.map(edge => SavedEdge { from: edge.from.name, to: edge.to.name }),
+      months: area.months,
+      gear: area.gear,
+    }),
+  })
+
+  json.pretty(json.encode(SavedFile { proposals: saved })) + "\n"
+}
+
+// Anything that doesn't fit the map is refused, since dropping it would change what was proposed.
+pub fn decode(chart: Chart, contents: [u8]) -> List<Proposal> {
+  saved = json.decode_saved<SavedFile>(contents) catch e { fail Unreadable { message: "{e}" } }
+  saved.proposals.map(proposal => {
+    closures = proposal.closures.map(area => restore_closure(chart, area)) catch e {
+      fail Unreadable { message: "{proposal.name}: {e.message}" }
+    }
+
+    Proposal { name: proposal.name, closures }
+  })
+}
+
+fn restore_closure(chart: Chart, saved: SavedClosure) -> Closure {
+  if saved.gear.first_where(name => not chart.gear.has(name)) is some(unknown) {
+    fail Unreadable { message: "the map has no gear called `{unknown}`" }
+  }
+
+  edges = saved.edges.map(edge => {
+    Edge.through(find_landmark(chart, edge.from), find_landmark(chart, edge.to))
+      else fail Unreadable { message: "an edge has `{edge.from}` as both of its landmarks" }
+  })
+
+  if edges.is_empty() { fail Unreadable { message: "a closure has no edges" } }
+  Closure {
+    edges,
+    months: Month.all.filter(month => saved.months.has(month)),
+    gear: chart.gear.filter(name => saved.gear.has(name)),
+  }
+}
+
+fn find_landmark(chart: Chart, name: Str) -> Landmark {
+  chart.landmarks.first_where(landmark => landmark.name == name)
+    else fail Unreadable { message: "the map has no landmark called `{name}`" }
+}

@@ -1,0 +1,38 @@
+import ./map_file
+import ./samples { area, cove, cove_text }
+
+fn elders() -> Proposal {
+  Proposal { name: "Elders", closures: [area("BA", [:may], ["nets"])] }
+}
+
+fn complaint(contents: Str) -> Text {
+  _ = decode(cove(), contents) catch e { return e.message }
+  "accepted"
+}
+
+test "proposals read back as they were saved" (name: Text, chosen: List<Month>) {
+  months = Month.all.filter(month => chosen.has(month))
+  proposals = [
+    elders(),
+    Proposal { name, closures: [area("AC CB", months, [])] },
+    Proposal { name },
+  ]
+  expect decode(cove(), encode(proposals)) == proposals
+}
+
+test "an edge follows its landmarks when the map is corrected" {
+  corrected = map_file.parse(cove_text.replace("##B###", "###Z##").replace("B the", "Z the"))
+  edge = decode(corrected, encode([elders()]))[0].closures[0].edges[0]
+  expect (edge.from.key, edge.from.square.column, edge.closed_side()) == ('Z', 3, :east)
+}
+
+test "what doesn't fit the map is refused" {
+  saved = encode([elders()])
+  expect complaint(saved.replace("rock", "reef"))
+    == "Elders: the map has no landmark called `the reef`"
+  expect complaint(saved.replace("nets", "lines")) == "Elders: the map has no gear called `lines`"
+  expect complaint(saved.replace("rock", "mast")).contains("both of its landmarks")
+  expect complaint(`{"proposals":[{"name":"P","closures":[{"edges":[],"months":[],"gear":[]}]}]}`)
+    == "P: a closure has no edges"
+  expect complaint(each("", "shopping list", saved.replace("may", "smarch"))) != "accepted"
+}

@@ -25,6 +25,8 @@ pub data App {
   shown_month: Month? = none,
   // What to tell the facilitator, until the next key.
   notice: Text = "",
+  // Why the latest changes aren't saved, for as long as they aren't.
+  save_problem: Text? = none,
 }
 
 // The proposal as it's on the screen, with the edge that's being drawn.

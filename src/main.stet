@@ -1,4 +1,4 @@
-// reserve MAP
+// reserve MAP PROPOSALS
 //
 // A drawing table for no-fishing areas, for use at a village meeting.
 import cli
@@ -9,16 +9,24 @@ import terminal
 import extra/term_ui as ui
 import ./app { App }
 import ./chart { Chart }
+import ./closure { Proposal }
 import ./map_file
 import ./meeting { Meeting }
+import ./proposals_file
+import ./storage { Storage }
 import ./view
 
-// Draws no-fishing areas on MAP.
-data Options { map: cli.File }
+// Draws no-fishing areas on MAP, and keeps them in the file PROPOSALS.
+data Options { map: cli.File, proposals: cli.File }
 
-Options is cli.Cli { map as "MAP" }
+Options is cli.Cli { map as "MAP", proposals as "PROPOSALS" }
 
 type Failure { message: Text }
+
+// `saved` is none after a save has failed, when the file could hold either version.
+type State { app: App, file: Storage, saved: List<Proposal>? }
+
+const save_interval = 200ms
 
 // How long the program has to finish after a signal such as SIGTERM.
 const time_to_stop = 5s
@@ -31,13 +39,41 @@ fn load_map(path: Path) -> Chart {
   }
 }
 
+fn load(options: Options) -> State {
+  chart = load_map(options.map.path())
+  (file, proposals) = storage.open(options.proposals.path(), chart) catch e {
+    fail Failure { message: "can't read the proposals: {e.message}" }
+  }
+
+  app = App { meeting: Meeting.new(chart, proposals) }
+  State { saved: app.meeting.proposals(), app, file }
+}
+
+fn State.has_changes(self) -> Bool { @saved != @app.meeting.proposals() }
+
+fn State.save(edit self) {
+  proposals = @app.meeting.proposals()
+  @saved = none
+  @file.save(proposals)
+  @saved = proposals
+}
+
+// The meeting goes on after a save fails, and the save is tried again.
+fn autosave(edit state: State) {
+  if state.has_changes() and ui.every("save", save_interval) {
+    state.app.save_problem = none
+    state.save() catch e { state.app.save_problem = e.reason }
+  }
+}
+
 // Takes over the terminal, runs the view until it ends, and then puts the terminal back.
-fn run_on_screen(edit app: App) -> ui.Ending {
+fn run_on_screen(edit state: State) -> ui.Ending {
   (ending, received) = terminal.full_screen(time_to_stop, screen => with ScreenIo = screen.io() {
     // Without Alt, a key that's pressed just after Esc isn't swallowed.
     options = ui.Options { uses_mouse: false, uses_alt: false }
-    ui.run(edit app, options, (edit draft, edit provider) => with ui.View = edit provider {
-      view.show(edit draft)
+    ui.run(edit state, options, (edit draft, edit provider) => with ui.View = edit provider {
+      view.show(edit draft.app)
+      autosave(edit draft)
     })
   })
 
@@ -46,9 +82,23 @@ fn run_on_screen(edit app: App) -> ui.Ending {
   ending
 }
 
+fn save_or_print(edit state: State) {
+  if not state.has_changes() { return }
+  state.save() catch e {
+    Console.print(proposals_file.encode(state.app.meeting.proposals()))
+    fail Failure { message: "can't save the proposals, so they're printed above: {e.reason}" }
+  }
+}
+
 fn run(options: Options) -> ui.Ending {
-  var app = App { meeting: Meeting.new(load_map(options.map.path()), []) }
-  run_on_screen(edit app) catch e { fail Failure { message: "can't use the terminal: {e}" } }
+  var state = load(options)
+  ending = run_on_screen(edit state) catch e {
+    save_or_print(edit state)
+    fail Failure { message: "can't use the terminal: {e}" }
+  }
+
+  save_or_print(edit state)
+  ending
 }
 
 fn main() -> u8 {

@@ -1,6 +1,7 @@
 // These tests run the real main on a fake terminal. Time is simulated, so waiting takes no time.
 import sockets { FakeSignals }
 import system { FakeDisk, FakeEnv, FakeLog, FakeStdin, FakeStdout }
+import tasks
 import unix { FakeTerminal }
 import ./samples { cove_text }
 
@@ -10,7 +11,7 @@ fn disk_with_map() -> FakeDisk {
   disk
 }
 
-with Env = FakeEnv { vars: Map(), arguments: ["cove.map"] },
+with Env = FakeEnv { vars: Map(), arguments: ["cove.map", "cove.json"] },
   Fs, Disk = disk_with_map(),
   Log = FakeLog.new(),
   Signals = FakeSignals.new(),
@@ -50,4 +51,65 @@ test "a mistake in the map is reported with its line" {
   Fs.files["cove.map"] = copy cove_text.replace("a; nets", "a; net").bytes
   expect main() == 1
   expect Log.lines.any(line => line.contains("line 17 of the map: `net` isn't on the `gear:` line"))
+}
+
+// Returns each saved proposal's name and its number of closures.
+fn saved() -> List<(Text, Size)> {
+  (_, proposals) = storage.open("cove.json", samples.cove())
+  proposals.map(proposal => (proposal.name, proposal.closures.size))
+}
+
+test "proposals are saved however the program ends, and are there next time" {
+  run_as_written()
+  Stdin.after(1s, "nab\rrElders\r")
+  match each(0..3) {
+    0 => Stdin.after(1001ms, "q")
+    1 => Stdin.after(1001ms, "\x03")
+    else => Signals.after(1001ms, :term)
+  }
+
+  _ = main()
+  expect saved() == [("Elders", 1)]
+
+  Stdin.after(1s, "dnac\rq")
+  expect main() == 0 and saved() == [("Elders", 1), ("Proposal 2", 2)]
+}
+
+test "only looking saves nothing" {
+  run_as_written()
+  Stdin.after(1s, "gsc")
+  Stdin.after(2s, "q")
+  expect main() == 0 and not Fs.files.has("cove.json")
+}
+
+test "proposals that can't be saved are printed at the end" {
+  run_as_written()
+  Fs.free_bytes = 0
+  Stdin.after(1s, "nab\r")
+  Stdin.after(2s, "q")
+  expect main() == 1
+  expect Stdout.out.contains("NOT SAVED") and Stdout.out.contains(`"from": "the mast"`)
+}
+
+test "a save that failed is tried again" {
+  run_as_written()
+  Fs.syncs_before_failure = each(0, 1)
+  Stdin.after(1s, "nab\r")
+  Stdin.after(2s, "nac\r")
+  Stdin.after(5s, "q")
+  _ = tasks.all(
+    () => { expect main() == 0 },
+    () => {
+      _ = tasks.sleep(3s)
+      Fs.syncs_before_failure = none
+      _ = tasks.sleep(1s)
+      expect saved() == [("Proposal 1", 2)]
+    },
+  )
+}
+
+test "a file that doesn't hold proposals is left alone" {
+  run_as_written()
+  Fs.files["cove.json"] = copy "shopping list".bytes
+  expect main() == 1 and Fs.files["cove.json"] == "shopping list"
 }

@@ -52,6 +52,10 @@ fn title(app: App) -> Text {
 }
 
 fn footer(app: App, columns: Size) {
+  if app.save_problem is some(reason) {
+    ui.text("NOT SAVED: {reason}", style: Style { color: :red, bold: true })
+  }
+
   if not app.notice.is_empty() {
     ui.text(app.notice, style: Style { color: :yellow, bold: true })
   }

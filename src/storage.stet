@@ -1,0 +1,41 @@
+// Keeps the proposals file up to date, without ever overwriting somebody else's changes.
+import io
+import ./chart { Chart }
+import ./closure { Proposal }
+import ./proposals_file { Unreadable }
+
+pub type Storage {
+  path: Path,
+  // What the file may hold if nobody else has touched it. A save that failed may still have been
+  // written, so there can be several.
+  own_contents: List<List<u8>>,
+}
+
+pub data NotSaved { reason: Text }
+
+// A file that doesn't exist yet has no proposals.
+pub fn open(take path: Path, chart: Chart) -> (Storage, List<Proposal>) {
+  contents = io.read(path) catch e {
+    if e.reason is :missing { return (Storage { path, own_contents: [] }, []) }
+    fail Unreadable { message: "{e}" }
+  }
+
+  proposals = proposals_file.decode(chart, contents)
+  (Storage { path, own_contents: [contents] }, proposals)
+}
+
+pub fn Storage.save(edit self, proposals: [Proposal]) {
+  contents = proposals_file.encode(proposals).into_bytes()
+  @own_contents.push_unique(contents)
+  io.update(@path, wait: 1s, found => {
+    if found is some(existing) and not @own_contents.any(own => own == existing) {
+      fail NotSaved { reason: "another program has changed the proposals file" }
+    }
+
+    contents
+  }) catch io.Error(e) {
+    fail NotSaved { reason: "{e}" }
+  }
+
+  @own_contents = [contents]
+}

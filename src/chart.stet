@@ -33,16 +33,41 @@ pub fn Chart.terrain_at(self, square: Square) -> Terrain? {
   copy row.get(square.column)
 }
 
-// Lists each square whose terrain is wanted, once.
-pub fn Chart.squares_where(self, is_wanted: fn(Terrain) -> Bool) -> List<Square> {
+pub fn Chart.squares_of(self, kinds: [Terrain]) -> List<Square> {
+  // Each square of those kinds is listed exactly once, and no other is.
+  claim every square: Square {
+    result.count(listed => listed == square) == if is_one_of(self, square, kinds) { 1 } else { 0 }
+  }
+
   var squares = List<Square>()
   for row, line in @terrain {
+    invariant every square: Square {
+      squares.count(listed => listed == square)
+        == if square.row < row and is_one_of(self, square, kinds) { 1 } else { 0 }
+    }
+
     for column, terrain in line {
-      if is_wanted(terrain) { squares.push(Square { column, row }) }
+      invariant every square: Square {
+        squares.count(listed => listed == square)
+          == if (square.row < row or (square.row == row and square.column < column))
+              and is_one_of(self, square, kinds) {
+                1
+              } else {
+                0
+              }
+      }
+
+      if kinds.has(terrain) { squares.push(Square { column, row }) }
     }
   }
 
   squares
 }
 
-pub fn Chart.sea(self) -> List<Square> { @squares_where(terrain => terrain != :land) }
+spec fn is_one_of(chart: Chart, square: Square, kinds: [Terrain]) -> Bool {
+  0 <= square.row < chart.terrain.size
+    and 0 <= square.column < chart.terrain[square.row].size
+    and kinds.has(chart.terrain[square.row][square.column])
+}
+
+pub fn Chart.sea(self) -> List<Square> { @squares_of([:water, :reef, :seagrass]) }

@@ -5,6 +5,7 @@
 import ./calendar { Month }
 import ./chart { Chart, Ground, Group, Terrain }
 import ./closure { Closure }
+import ./rules
 import ./share
 import ./sight { Square }
 
@@ -18,11 +19,37 @@ pub data Loss { group: Text, usual_grams: Int, lost_grams: Int, stranded_months:
 pub data Impact { reef: Cover, seagrass: Cover, losses: List<Loss> }
 
 pub fn assess(chart: Chart, closures: [Closure]) -> Impact {
+  claim is_right_cover(result.reef, chart, :reef, closures)
+  claim is_right_cover(result.seagrass, chart, :seagrass, closures)
+  claim result.losses.size == chart.groups.size
+  claim every at in 0..chart.groups.size {
+    is_right_loss(result.losses[at], chart.groups[at], closures)
+  }
+
   Impact {
     reef: cover(chart, :reef, closures),
     seagrass: cover(chart, :seagrass, closures),
     losses: chart.groups.map(group => loss(group, closures)),
   }
+}
+
+spec fn is_right_cover(cover: Cover, chart: Chart, habitat: Terrain, closures: [Closure]) -> Bool {
+  squares = chart.squares_of([habitat])
+  cover.total == squares.size
+    and cover.protected == squares.count(square => rules.is_covered(square, closures))
+    and cover.fully_protected == squares.count(
+      square => rules.is_covered(square, closures)
+        and rules.is_always_banned(square, chart.gear, closures)
+    )
+}
+
+spec fn is_right_loss(loss: Loss, group: Group, closures: [Closure]) -> Bool {
+  loss.group == group.name
+    and loss.usual_grams == rules.usual_catch(group)
+    and loss.lost_grams == rules.displaced_catch(group, closures)
+    and every month: Month {
+      loss.stranded_months.has(month) == rules.has_no_grounds_left(group, month, closures)
+    }
 }
 
 pub fn Loss.percent(self) -> Text { share.percent(@lost_grams, @usual_grams) }
@@ -44,11 +71,15 @@ pub fn Impact.ranked_losses(self) -> List<Loss> {
 }
 
 pub fn Impact.stranded(self) -> List<Loss> {
+  claim every loss in @losses { result.has(loss) == (loss.stranded_months.size > 0) }
+
   @losses.filter(loss => not loss.stranded_months.is_empty())
 }
 
 fn cover(chart: Chart, habitat: Terrain, closures: [Closure]) -> Cover {
-  squares = chart.squares_where(terrain => terrain == habitat)
+  claim is_right_cover(result, chart, habitat, closures)
+
+  squares = chart.squares_of([habitat])
   protected = squares.filter(square => is_protected(square, closures))
   Cover {
     total: squares.size,
@@ -58,18 +89,26 @@ fn cover(chart: Chart, habitat: Terrain, closures: [Closure]) -> Cover {
 }
 
 pub fn is_protected(square: Square, closures: [Closure]) -> Bool {
+  claim result == rules.is_covered(square, closures)
+
   closures.any(closure => closure.is_in_force() and closure.contains(square))
 }
 
 fn is_fully_protected(square: Square, all_gear: [Text], closures: [Closure]) -> Bool {
+  claim result == rules.is_always_banned(square, all_gear, closures)
+
   Month.all.all(month => all_gear.all(gear => is_closed(square, month, gear, closures)))
 }
 
 pub fn is_closed(square: Square, month: Month, gear: Str, closures: [Closure]) -> Bool {
+  claim result == rules.is_banned(square, month, gear, closures)
+
   closures.any(closure => closure.contains(square) and closure.applies(month, gear))
 }
 
 fn loss(group: Group, closures: [Closure]) -> Loss {
+  claim is_right_loss(result, group, closures)
+
   Loss {
     group: group.name,
     usual_grams: group.grounds.sum(ground => usual_grams(ground)),
@@ -82,6 +121,8 @@ fn usual_grams(ground: Ground) -> Int { ground.monthly_catch * 1000 * ground.mon
 
 // This rounds up, so that no loss is ever too small to be seen.
 fn lost_grams(ground: Ground, closures: [Closure]) -> Int {
+  claim result == rules.displaced_from(ground, closures)
+
   closed = ground.months.sum(month => {
     ground.squares.count(square => is_closed(square, month, ground.gear, closures))
   })
@@ -92,6 +133,8 @@ fn lost_grams(ground: Ground, closures: [Closure]) -> Int {
 
 // A group isn't stranded in a month when it doesn't fish anyway.
 fn is_stranded(group: Group, month: Month, closures: [Closure]) -> Bool {
+  claim result == rules.has_no_grounds_left(group, month, closures)
+
   group.grounds.any(ground => ground.months.has(month))
     and not group.grounds.any(ground => has_open_water(ground, month, closures))
 }

@@ -3,6 +3,9 @@
 // Scales the part to the nearest of `steps` equal steps, but keeps the two ends for none and all.
 pub fn scaled(part: Int, whole: Int, steps: Size) -> Size {
   require 0 <= part <= whole, steps >= 2
+  claim result <= steps
+  claim (result == 0) == (part == 0)
+  claim (result == steps) == (0 < part and part == whole)
 
   if part == 0 { return 0 }
   if part == whole { return steps }

@@ -24,10 +24,31 @@ pub fn Edge.depth(self, square: Square) -> Int {
 
 // A square whose middle is exactly on the line is closed, so that two closures that share a sight
 // line leave no gap between them.
-pub fn Edge.closes(self, square: Square) -> Bool { @depth(square) >= 0 }
+pub fn Edge.closes(self, square: Square) -> Bool {
+  claim result == (exact_depth(self, square) >= 0)
+
+  @depth(square) >= 0
+}
+
+// Twice the signed area of the triangle that the square makes with the landmarks.
+pub spec fn exact_depth(edge: Edge, square: Square) -> Int {
+  a = edge.from.square
+  b = edge.to.square
+  (a.column * b.row - b.column * a.row)
+    + (b.column * square.row - square.column * b.row)
+    + (square.column * a.row - a.column * square.row)
+}
+
+pub proof fn passes_through_both_landmarks(edge: Edge) {
+  claim exact_depth(edge, edge.from.square) == 0 and exact_depth(edge, edge.to.square) == 0
+}
 
 // The same line, with its other side closed.
-pub fn Edge.flipped(self) -> Edge { Edge { from: @to, to: @from } }
+pub fn Edge.flipped(self) -> Edge {
+  claim every square: Square { exact_depth(result, square) == -exact_depth(self, square) }
+
+  Edge { from: @to, to: @from }
+}
 
 // Whether the two closed sides face more than a right angle apart.
 pub fn Edge.opposes(self, other: Edge) -> Bool {
@@ -66,6 +87,13 @@ pub table Compass | title: Str   | columns: Int | rows: Int {
 
 // The point of the compass that leads most directly from the line into its closed side.
 pub fn Edge.closed_side(self) -> Compass {
+  // A boat that sails this way, from anywhere, is heading into the closed side and never out of it.
+  claim every here: Square, there: Square {
+    if there.column == here.column + result.columns and there.row == here.row + result.rows {
+      exact_depth(self, there) > exact_depth(self, here)
+    }
+  }
+
   east = @from.square.row - @to.square.row
   south = @to.square.column - @from.square.column
 

@@ -1,0 +1,93 @@
+// The spec's rules, written for the prover. impact.stet is proved to follow them, and the lemmas
+// here show that they rule out the harms that the spec names.
+import ./calendar { Month }
+import ./chart { Ground, Group }
+import ./closure { Closure }
+import ./sight { Square }
+
+pub spec fn encloses(area: Closure, square: Square) -> Bool {
+  every edge in area.edges { sight.exact_depth(edge, square) >= 0 }
+}
+
+// The place, the month and the gear all match one and the same closure.
+pub spec fn is_banned(square: Square, month: Month, gear: Str, closures: [Closure]) -> Bool {
+  any area in closures {
+    encloses(area, square) and area.months.has(month) and any name in area.gear { name == gear }
+  }
+}
+
+pub spec fn is_covered(square: Square, closures: [Closure]) -> Bool {
+  any area in closures {
+    encloses(area, square) and area.months.size > 0 and area.gear.size > 0
+  }
+}
+
+pub spec fn is_always_banned(square: Square, all_gear: [Text], closures: [Closure]) -> Bool {
+  every month in Month.all {
+    every gear in all_gear { is_banned(square, month, gear, closures) }
+  }
+}
+
+// Each square of the ground counts once for each month in which it's lost.
+pub spec fn lost_square_months(ground: Ground, closures: [Closure]) -> Int {
+  ground.months.sum(month => {
+    ground.squares.count(square => is_banned(square, month, ground.gear, closures))
+  })
+}
+
+// Catches are in grams.
+pub spec fn displaced_from(ground: Ground, closures: [Closure]) -> Int {
+  (ground.monthly_catch * 1000 * lost_square_months(ground, closures)).ceil_div(ground.squares.size)
+}
+
+pub spec fn displaced_catch(group: Group, closures: [Closure]) -> Int {
+  group.grounds.sum(ground => displaced_from(ground, closures))
+}
+
+pub spec fn usual_catch(group: Group) -> Int {
+  group.grounds.sum(ground => ground.monthly_catch * 1000 * ground.months.size)
+}
+
+pub spec fn has_no_grounds_left(group: Group, month: Month, closures: [Closure]) -> Bool {
+  (any ground in group.grounds { ground.months.has(month) }) and every ground in group.grounds {
+    if ground.months.has(month) {
+      every square in ground.squares { is_banned(square, month, ground.gear, closures) }
+    }
+  }
+}
+
+spec fn is_matched(ground: Ground, closures: [Closure]) -> Bool {
+  any month in ground.months {
+    any square in ground.squares { is_banned(square, month, ground.gear, closures) }
+  }
+}
+
+pub proof fn only_a_full_match_costs_catch(group: Group, closures: [Closure]) {
+  claim (displaced_catch(group, closures) > 0)
+    == any ground in group.grounds { is_matched(ground, closures) }
+}
+
+pub proof fn nobody_loses_more_than_they_catch(group: Group, closures: [Closure]) {
+  claim 0 <= displaced_catch(group, closures) <= usual_catch(group)
+
+  prove every ground in group.grounds {
+    0 <= displaced_from(ground, closures) <= ground.monthly_catch * 1000 * ground.months.size
+  } by {
+    no_ground_loses_more_than_its_catch(ground, closures)
+  }
+}
+
+proof fn no_ground_loses_more_than_its_catch(ground: Ground, closures: [Closure]) {
+  claim 0 <= displaced_from(ground, closures) <= ground.monthly_catch * 1000 * ground.months.size
+
+  prove 0 <= lost_square_months(ground, closures) <= ground.months.size * ground.squares.size
+}
+
+// However the same bans are cut up into closures, and however those overlap, the loss is the same.
+pub proof fn overlaps_cost_nothing_extra(group: Group, one_way: [Closure], another: [Closure]) {
+  require every square: Square, month: Month, gear: Text {
+    is_banned(square, month, gear, one_way) == is_banned(square, month, gear, another)
+  }
+
+  claim displaced_catch(group, one_way) == displaced_catch(group, another)
+}

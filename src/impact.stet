@@ -123,12 +123,27 @@ fn usual_grams(ground: Ground) -> Int { ground.monthly_catch * 1000 * ground.mon
 fn lost_grams(ground: Ground, closures: [Closure]) -> Int {
   claim result == rules.displaced_from(ground, closures)
 
-  closed = ground.months.sum(month => {
-    ground.squares.count(square => is_closed(square, month, ground.gear, closures))
-  })
+  // Most closures are nowhere near a given ground, so they're set aside once for all of its months.
+  nearby = closures.filter(area => ground.squares.any(square => area.contains(square)))
+  prove every month in ground.months {
+    every square in ground.squares {
+      rules.is_banned(square, month, ground.gear, nearby)
+        == rules.is_banned(square, month, ground.gear, closures)
+    }
+  }
 
+  closed = ground.months.sum(month => count_closed(ground, month, nearby))
+  prove closed == rules.lost_square_months(ground, closures)
   squares = i128(ground.squares.size)
   Int((i128(ground.monthly_catch) * 1000 * closed + squares - 1) / squares)
+}
+
+fn count_closed(ground: Ground, month: Month, closures: [Closure]) -> Size {
+  claim result
+    == ground.squares.count(square => rules.is_banned(square, month, ground.gear, closures))
+
+  applying = closures.filter(area => area.applies(month, ground.gear))
+  ground.squares.count(square => applying.any(area => area.contains(square)))
 }
 
 // A group isn't stranded in a month when it doesn't fish anyway.

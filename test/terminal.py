@@ -28,7 +28,9 @@ class Terminal:
 
     def press(self, keys, expected):
         """Types the keys, and waits for a word to be drawn."""
-        os.write(self.keyboard, keys.encode())
+        # Only the cells that changed are drawn, which can split a word. Ctrl-L draws them all.
+        if keys:
+            os.write(self.keyboard, keys.encode() + b"\x0c")
         drawn = b""
         while expected.encode() not in drawn:
             output = self.read()

@@ -1,0 +1,68 @@
+#!/usr/bin/env python3
+"""Uses a map far larger than a village needs, and prints how long each key takes.
+
+It has 300 by 200 squares, 26 landmarks and 30 groups, and 8 proposals of 12 closures each.
+"""
+import json
+import random
+import string
+import time
+from pathlib import Path
+
+from terminal import Terminal
+
+COLUMNS, ROWS = 300, 200
+GEAR = ["nets", "lines", "traps", "spears"]
+MONTHS = (
+    "january february march april may june july august september october november december"
+).split()
+chance = random.Random(1)
+
+
+def drawing(rows):
+    return "".join(f"  {''.join(row)}\n" for row in rows)
+
+
+def map_text():
+    chart = [['.*"'[(x // 20 + y // 20) % 3] for x in range(COLUMNS)] for y in range(ROWS)]
+    text = f"title: Ocean\ngear: {', '.join(GEAR)}\n"
+    for letter, at in zip(string.ascii_uppercase, chance.sample(range(COLUMNS * ROWS), 26)):
+        chart[at // COLUMNS][at % COLUMNS] = letter
+        text += f"landmark: {letter} rock {letter}\n"
+    places = [[chr(97 + y // 50 * 6 + x // 50) for x in range(COLUMNS)] for y in range(ROWS)]
+    text += f"chart:\n{drawing(chart)}places:\n{drawing(places)}"
+    for number in range(30):
+        text += f"group: Crew{number}\n"
+        for season in ["all year", "Nov-Mar", "Apr-Oct"]:
+            letters = " ".join(chance.sample(string.ascii_lowercase[:24], 2))
+            text += f"fishes: {letters}; {chance.choice(GEAR)}; {season}; 1000000000\n"
+    return text
+
+
+def closure():
+    pairs = [chance.sample(string.ascii_uppercase, 2) for _ in range(4)]
+    edges = [{"from": f"rock {a}", "to": f"rock {b}"} for a, b in pairs]
+    return {"edges": edges, "months": chance.sample(MONTHS, 9), "gear": chance.sample(GEAR, 3)}
+
+
+Path("ocean.map").write_text(map_text())
+proposals = [{"name": f"Plan{n}", "closures": [closure() for _ in range(12)]} for n in range(8)]
+Path("ocean.json").write_text(json.dumps({"proposals": proposals}))
+
+table = Terminal("ocean.map", "ocean.json")
+for keys, expected in [
+    ("", "Ocean"),
+    ("g", "Crew0"),
+    ("n", "Closing"),
+    ("a", "which"),
+    ("b", "Closing"),
+    ("\r", "Closure"),
+    ("c", "Plan1"),
+    ("w", "closures."),
+]:
+    start = time.monotonic()
+    table.press(keys, expected)
+    print(f"{keys!r}: {time.monotonic() - start:.2f} s")
+table.quit()
+
+assert len(json.loads(Path("ocean.json").read_text())["proposals"][0]["closures"]) == 13

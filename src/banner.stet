@@ -18,7 +18,9 @@ pub fn names(effects: Impact) -> Text? {
 // cutting it short would leave somebody out.
 pub fn show(stranded: [Text], columns: Size, rows: Size) {
   if stranded.is_empty() {
-    return ui.label("No group is left without grounds.", style: Style { color: :green })
+    return ui.label("No group is left without grounds by what's shown here.", style: Style {
+      color: :green,
+    })
   }
 
   lines = tui.wrap([Run { text: "NO GROUNDS LEFT: {stranded.join("; ")}", style: alarm }], columns)

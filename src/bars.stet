@@ -18,8 +18,8 @@ pub fn show(effects: Impact, columns: Size) {
   ui.label("█ all year, all gear  ▒ in part", style: Style { dim: true })
   ui.label("")
   heading("Share of catch displaced")
-  ui.text(words.verdict(effects), style: Style { color: :yellow })
   for loss in effects.ranked_losses() { labeled(loss.group, name_columns, for_loss(loss, rest)) }
+  ui.text(words.verdict(effects), style: Style { color: :yellow })
 }
 
 fn heading(title: Str) { ui.label(title, style: Style { bold: true }) }

@@ -34,7 +34,7 @@ fn stranded(app: App, columns: Size) -> List<Text> {
   if app.mode is not :comparing { return [banner.names(app.shown().impact) else return []] }
 
   compare_view.visible(app.meeting, columns)
-    .filter_map(entry => { "{try banner.names(entry.impact)} in {entry.proposal.name}" })
+    .filter_map(entry => { "in {entry.proposal.name}, {try banner.names(entry.impact)}" })
 }
 
 fn name_input(edit app: App) {

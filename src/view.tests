@@ -83,7 +83,7 @@ test "proposals are added, copied, renamed and removed" {
 test "proposals are compared side by side, and the banner covers each of them" {
   screen = screen_after("nab\rdm \rc")
   expect screen.starts_with(
-    "NO GROUNDS LEFT: Netters (Jan) in Proposal 1; Netters (Mar) in Proposal 2"
+    "NO GROUNDS LEFT: in Proposal 1, Netters (Jan); in Proposal 2, Netters (Mar)"
   )
   expect screen.lines()
     .any(line => line.words().filter(word => word.ends_with("%")) == ["67%", "33%"])

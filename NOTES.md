@@ -15,3 +15,25 @@
 4. A group that's left with no grounds in some month is always named, with the months.
 5. The words that are read aloud describe the same water, months and gear that the bars count.
 6. The meeting's proposals are never lost or changed without the facilitator being told.
+
+## Other rules that a user would notice
+- A square is in a closure if its middle is. One whose middle is exactly on a sight line is closed.
+- A sight line carries on past both landmarks, and across land. So a closure takes in water behind a
+  headland too, unless another edge cuts that off.
+- A ground's catch is spread evenly over its squares, and is the same in each of its months. A
+  place's paint on land is ignored.
+- A group's share is the part of its own yearly catch that came from closed water. Nothing is assumed
+  about where it would fish instead. The loss from each ground is rounded up to a gram.
+- Who gives up the most goes by that share, not by weight. Groups that show the same percentage are
+  all named.
+- 0% and 100% mean none and all. Anything else that would round to them shows as <1% or >99%.
+- A new closure covers all year and all gear. One with no months or no gear closes nothing.
+- An edge can't be fixed if it leaves its closure with no water.
+- Stranded groups are named in a banner on every screen, for each proposal that's on that screen. If
+  the names need more than half of it, the banner turns a page every 4 seconds.
+- Undo goes back as far as the start of this run.
+- Proposals refer to landmarks and gear by name, so they follow a landmark that's moved on the map,
+  and don't cover gear that's added to it. If a name is gone, the program refuses to start, and leaves
+  the proposals file alone.
+- If a save fails, or another program has changed the proposals file, the screen says NOT SAVED and
+  the meeting goes on. What's still unsaved at the end is printed, and the exit code is 1.

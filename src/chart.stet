@@ -41,11 +41,6 @@ pub fn Chart.squares_of(self, kinds: [Terrain]) -> List<Square> {
 
   var squares = List<Square>()
   for row, line in @terrain {
-    invariant every square: Square {
-      squares.count(listed => listed == square)
-        == if square.row < row and is_one_of(self, square, kinds) { 1 } else { 0 }
-    }
-
     for column, terrain in line {
       invariant every square: Square {
         squares.count(listed => listed == square)

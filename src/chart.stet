@@ -8,9 +8,37 @@ pub type Terrain = land | water | reef | seagrass
 pub type Kilograms = Int where 1 <= it <= 1_000_000_000
 
 pub type Squares = List<Square> where it.size > 0
+pub type Months = List<Month> where it.size > 0
 
 // One place that a group fishes with one kind of gear. The catch is spread evenly over its squares.
-pub data Ground { squares: Squares, gear: Text, months: List<Month>, monthly_catch: Kilograms }
+pub type Ground {
+  pub readonly squares: Squares,
+  pub gear: Text,
+  pub readonly months: Months,
+  pub monthly_catch: Kilograms,
+}
+  // Catch is counted by going through these lists, so a repeat in either would be counted twice.
+  claim @squares.all_distinct(square => square)
+  claim @months.all_distinct(month => month)
+
+pub fn Ground.new(
+  squares: Set<Square>,
+  take gear: Text,
+  months: [Month],
+  monthly_catch: Kilograms,
+) -> Ground {
+  require not squares.is_empty(), not months.is_empty()
+  claim every square: Square { result.squares.has(square) == squares.has(square) }
+  claim every month: Month { result.months.has(month) == months.has(month) }
+  claim result.gear == old gear and result.monthly_catch == monthly_catch
+
+  Ground {
+    squares: squares.keys(),
+    gear,
+    months: Month.all.filter(month => months.has(month)),
+    monthly_catch,
+  }
+}
 
 pub data Group { name: Text, grounds: List<Ground> }
 

@@ -209,7 +209,7 @@ fn read_ground(entry: Entry, known_gear: [Text], places: Places) -> Ground {
   monthly_catch = parse_kilograms(weight)
     else fail mistake(line, "the catch has to be a whole number of kg, from 1 to 1000000000")
 
-  Ground { squares: squares.keys(), gear, months, monthly_catch }
+  Ground.new(squares, gear, months, monthly_catch)
 }
 
 fn parse_kilograms(text: Str) -> Kilograms? { Kilograms.of(try text.to_int()) }

@@ -30,6 +30,10 @@ test "a square that's in two of a ground's places is in the ground once" {
   expect chart.groups[1].grounds[0].squares.size == 5
 }
 
+test "a month that's written twice is in the ground once" {
+  expect parse(cove_text.replace("Jan-Feb", "Feb, Jan-Feb, january")) == cove()
+}
+
 test "a file from Windows is read, with its comments" {
   expect parse("\u{feff}// Surveyed in May\r\n\r\n" + cove_text.replace("\n", "\r\n")) == cove()
 }

@@ -44,9 +44,9 @@ pub spec fn displaced_catch(group: Group, closures: [Closure]) -> Int {
   group.grounds.sum(ground => displaced_from(ground, closures))
 }
 
-pub spec fn usual_catch(group: Group) -> Int {
-  group.grounds.sum(ground => ground.monthly_catch * 1000 * ground.months.size)
-}
+pub spec fn usual_from(ground: Ground) -> Int { ground.monthly_catch * 1000 * ground.months.size }
+
+pub spec fn usual_catch(group: Group) -> Int { group.grounds.sum(ground => usual_from(ground)) }
 
 pub spec fn has_no_grounds_left(group: Group, month: Month, closures: [Closure]) -> Bool {
   (any ground in group.grounds { ground.months.has(month) }) and every ground in group.grounds {
@@ -71,16 +71,44 @@ pub proof fn nobody_loses_more_than_they_catch(group: Group, closures: [Closure]
   claim 0 <= displaced_catch(group, closures) <= usual_catch(group)
 
   prove every ground in group.grounds {
-    0 <= displaced_from(ground, closures) <= ground.monthly_catch * 1000 * ground.months.size
+    0 <= displaced_from(ground, closures) <= usual_from(ground)
   } by {
     no_ground_loses_more_than_its_catch(ground, closures)
   }
 }
 
 proof fn no_ground_loses_more_than_its_catch(ground: Ground, closures: [Closure]) {
-  claim 0 <= displaced_from(ground, closures) <= ground.monthly_catch * 1000 * ground.months.size
+  claim 0 <= displaced_from(ground, closures) <= usual_from(ground)
 
   prove 0 <= lost_square_months(ground, closures) <= ground.months.size * ground.squares.size
+}
+
+// A ground's catch and its loss depend only on which squares and months it has. No way of listing
+// them can make one count for more than another.
+pub proof fn listing_counts_nothing_twice(one: Ground, another: Ground, closures: [Closure]) {
+  require one.gear == another.gear, one.monthly_catch == another.monthly_catch
+  require every square: Square { one.squares.has(square) == another.squares.has(square) }
+  require every month: Month { one.months.has(month) == another.months.has(month) }
+
+  claim usual_from(one) == usual_from(another)
+  claim displaced_from(one, closures) == displaced_from(another, closures)
+
+  same_members_are_a_permutation(one.squares, another.squares)
+  same_members_are_a_permutation(one.months, another.months)
+  prove every month in one.months {
+    one.squares.count(square => is_banned(square, month, one.gear, closures))
+      == another.squares.count(square => is_banned(square, month, another.gear, closures))
+  }
+
+  prove lost_square_months(one, closures) == lost_square_months(another, closures)
+}
+
+proof fn same_members_are_a_permutation<T: Exact>(one: [T], another: [T]) {
+  require one.all_distinct(item => item), another.all_distinct(item => item)
+  require every item in one { another.count_of(item) > 0 }
+  require every item in another { one.count_of(item) > 0 }
+
+  claim is_permutation(one, another)
 }
 
 // However the same bans are cut up into closures, and however those overlap, the loss is the same.

@@ -23,7 +23,8 @@
 - A ground's catch is spread evenly over its squares, and is the same in each of its months. A
   place's paint on land is ignored.
 - A group's share is the part of its own yearly catch that came from closed water. Nothing is assumed
-  about where it would fish instead. The loss from each ground is rounded up to a gram.
+  about where it would fish instead. The loss from each ground is rounded up to a gram, but not to
+  its whole catch while any of it is open.
 - Who gives up the most goes by that share, not by weight. Groups that show the same percentage are
   all named.
 - 0% and 100% mean none and all. Anything else that would round to them shows as <1% or >99%.

@@ -119,7 +119,7 @@ fn loss(group: Group, closures: [Closure]) -> Loss {
 
 fn usual_grams(ground: Ground) -> Int { ground.monthly_catch * 1000 * ground.months.size }
 
-// This rounds up, so that no loss is ever too small to be seen.
+// This rounds up, so that no loss is ever too small to be seen, but never up to the whole catch.
 fn lost_grams(ground: Ground, closures: [Closure]) -> Int {
   claim result == rules.displaced_from(ground, closures)
 
@@ -135,7 +135,8 @@ fn lost_grams(ground: Ground, closures: [Closure]) -> Int {
   closed = ground.months.sum(month => count_closed(ground, month, nearby))
   prove closed == rules.lost_square_months(ground, closures)
   squares = i128(ground.squares.size)
-  Int((i128(ground.monthly_catch) * 1000 * closed + squares - 1) / squares)
+  grams = Int((i128(ground.monthly_catch) * 1000 * closed + squares - 1) / squares)
+  if closed < squares * ground.months.size { min(grams, usual_grams(ground) - 1) } else { grams }
 }
 
 fn count_closed(ground: Ground, month: Month, closures: [Closure]) -> Size {

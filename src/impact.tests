@@ -72,6 +72,14 @@ test "the largest catch can be lost in full" {
     == 12_000_000_000_000
 }
 
+test "a small catch from a wide ground isn't all lost while a square is still open" {
+  var chart = cove()
+  squares = Set.of(List.filled_by(2000, at => Square { column: 3 - at, row: 1 }))
+  chart.groups[0].grounds = [Ground.new(squares, "nets", [:may], 1)]
+  loss = assess(chart, [area("AB", [:may], ["nets"])]).losses[0]
+  expect loss.stranded_months == [] and loss.percent() == ">99%"
+}
+
 fn hardest_hit(closures: [Closure]) -> List<Text> {
   assess(cove(), closures).hardest_hit().map(loss => loss.group)
 }

@@ -35,9 +35,15 @@ pub spec fn lost_square_months(ground: Ground, closures: [Closure]) -> Int {
   })
 }
 
-// Catches are in grams.
+// Catches are in grams. A loss is rounded up, but leaves a gram if any of the ground is ever open.
 pub spec fn displaced_from(ground: Ground, closures: [Closure]) -> Int {
-  (ground.monthly_catch * 1000 * lost_square_months(ground, closures)).ceil_div(ground.squares.size)
+  lost = lost_square_months(ground, closures)
+  grams = (ground.monthly_catch * 1000 * lost).ceil_div(ground.squares.size)
+  if lost < ground.squares.size * ground.months.size {
+    min(grams, usual_from(ground) - 1)
+  } else {
+    grams
+  }
 }
 
 pub spec fn displaced_catch(group: Group, closures: [Closure]) -> Int {
@@ -65,6 +71,20 @@ spec fn is_matched(ground: Ground, closures: [Closure]) -> Bool {
 pub proof fn only_a_full_match_costs_catch(group: Group, closures: [Closure]) {
   claim (displaced_catch(group, closures) > 0)
     == any ground in group.grounds { is_matched(ground, closures) }
+
+  prove every ground in group.grounds {
+    displaced_from(ground, closures) >= 0
+      and (displaced_from(ground, closures) > 0) == is_matched(ground, closures)
+  } by {
+    no_ground_loses_more_than_its_catch(ground, closures)
+    only_a_matched_ground_loses_catch(ground, closures)
+  }
+}
+
+proof fn only_a_matched_ground_loses_catch(ground: Ground, closures: [Closure]) {
+  claim (displaced_from(ground, closures) > 0) == is_matched(ground, closures)
+
+  prove (lost_square_months(ground, closures) > 0) == is_matched(ground, closures)
 }
 
 pub proof fn nobody_loses_more_than_they_catch(group: Group, closures: [Closure]) {
@@ -81,6 +101,35 @@ proof fn no_ground_loses_more_than_its_catch(ground: Ground, closures: [Closure]
   claim 0 <= displaced_from(ground, closures) <= usual_from(ground)
 
   prove 0 <= lost_square_months(ground, closures) <= ground.months.size * ground.squares.size
+}
+
+spec fn is_all_closed(ground: Ground, closures: [Closure]) -> Bool {
+  every month in ground.months {
+    every square in ground.squares { is_banned(square, month, ground.gear, closures) }
+  }
+}
+
+// Nobody is told that they'd lose everything while they still have somewhere to fish.
+pub proof fn only_closing_everything_costs_everything(group: Group, closures: [Closure]) {
+  claim (displaced_catch(group, closures) == usual_catch(group))
+    == every ground in group.grounds { is_all_closed(ground, closures) }
+
+  prove every ground in group.grounds {
+    displaced_from(ground, closures) <= usual_from(ground)
+      and (displaced_from(ground, closures) == usual_from(ground))
+        == is_all_closed(ground, closures)
+  } by {
+    no_ground_loses_more_than_its_catch(ground, closures)
+    only_a_closed_ground_loses_all(ground, closures)
+  }
+}
+
+proof fn only_a_closed_ground_loses_all(ground: Ground, closures: [Closure]) {
+  claim (displaced_from(ground, closures) == usual_from(ground)) == is_all_closed(ground, closures)
+
+  prove lost_square_months(ground, closures) <= ground.months.size * ground.squares.size
+  prove (lost_square_months(ground, closures) == ground.months.size * ground.squares.size)
+    == is_all_closed(ground, closures)
 }
 
 // A ground's catch and its loss depend only on which squares and months it has. No way of listing

@@ -27,7 +27,8 @@
   its whole catch while any of it is open.
 - Who gives up the most goes by that share, not by weight. Groups that show the same percentage are
   all named.
-- 0% and 100% mean none and all. Anything else that would round to them shows as <1% or >99%.
+- 0% and 100% mean none and all. Anything else within 1% of them shows as <1% or >99%. Other
+  shares go to the nearest percent, and a half rounds up.
 - A new closure covers all year and all gear. One with no months or no gear closes nothing.
 - An edge can't be fixed if it leaves its closure with no water.
 - Stranded groups are named in a banner on every screen, for each proposal that's on that screen. If

@@ -48,6 +48,6 @@ fn bar(solid: Int, part: Int, whole: Int, color: Color, columns: Size) -> List<R
   [
     Run { text: "█".repeat(solid_end) + "▒".repeat(end - solid_end), style: Style { color } },
     Run { text: "·".repeat(length - end), style: Style { dim: true } },
-    Run { text: share.percent(part, whole).pad_start(percent_columns) },
+    Run { text: share.percent(part, whole).text().pad_start(percent_columns) },
   ]
 }

@@ -6,7 +6,7 @@ import ./calendar { Month }
 import ./chart { Chart, Ground, Group, Terrain }
 import ./closure { Closure }
 import ./rules
-import ./share
+import ./share { Percent }
 import ./sight { Square }
 
 // Squares of one habitat. `protected` are under some closure, and `fully_protected` are those of
@@ -52,7 +52,7 @@ spec fn is_right_loss(loss: Loss, group: Group, closures: [Closure]) -> Bool {
     }
 }
 
-pub fn Loss.percent(self) -> Text { share.percent(@lost_grams, @usual_grams) }
+pub fn Loss.percent(self) -> Percent { share.percent(@lost_grams, @usual_grams) }
 
 // The groups that give up the largest share of their own catch. Those that show the same percentage
 // are tied, so that nobody is singled out by a difference that the meeting can't see.

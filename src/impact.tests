@@ -77,7 +77,7 @@ test "a small catch from a wide ground isn't all lost while a square is still op
   squares = Set.of(List.filled_by(2000, at => Square { column: 3 - at, row: 1 }))
   chart.groups[0].grounds = [Ground.new(squares, "nets", [:may], 1)]
   loss = assess(chart, [area("AB", [:may], ["nets"])]).losses[0]
-  expect loss.stranded_months == [] and loss.percent() == ">99%"
+  expect loss.stranded_months == [] and loss.percent() == :over_99
 }
 
 fn hardest_hit(closures: [Closure]) -> List<Text> {

@@ -40,7 +40,9 @@ pub fn Ground.new(
   }
 }
 
-pub data Group { name: Text, grounds: List<Ground> }
+pub type Grounds = List<Ground> where it.size > 0
+
+pub data Group { name: Text, grounds: Grounds }
 
 // `terrain` is a list of rows, which are all the same length.
 pub data Chart {

@@ -15,6 +15,7 @@ pub data Cover { total: Size, protected: Size, fully_protected: Size }
 
 // A group's catch in a year, and the months in which all of its grounds are closed to it.
 pub data Loss { group: Text, usual_grams: Int, lost_grams: Int, stranded_months: List<Month> }
+  where usual_grams > 0 and 0 <= lost_grams <= usual_grams
 
 pub data Impact { reef: Cover, seagrass: Cover, losses: List<Loss> }
 
@@ -52,17 +53,69 @@ spec fn is_right_loss(loss: Loss, group: Group, closures: [Closure]) -> Bool {
     }
 }
 
-pub fn Loss.percent(self) -> Percent { share.percent(@lost_grams, @usual_grams) }
+pub fn Loss.percent(self) -> Percent {
+  claim share.is_right_percent(result, @lost_grams, @usual_grams)
+
+  share.percent(@lost_grams, @usual_grams)
+}
+
+// Whether one group gives up a larger share of its own catch than another does.
+spec fn is_hit_harder(one: Loss, another: Loss) -> Bool {
+  one.lost_grams * another.usual_grams > another.lost_grams * one.usual_grams
+}
+
+spec fn is_worst(loss: Loss, losses: [Loss]) -> Bool {
+  every other in losses { not is_hit_harder(other, loss) }
+}
 
 // The groups that give up the largest share of their own catch. Those that show the same percentage
 // are tied, so that nobody is singled out by a difference that the meeting can't see.
 pub fn Impact.hardest_hit(self) -> List<Loss> {
+  claim every worst in @losses {
+    if is_worst(worst, @losses) {
+      result == @losses.filter(loss => loss.lost_grams > 0 and loss.percent() == worst.percent())
+    }
+  }
+
+  // Somebody is named if anybody loses, and nobody is named for losing nothing.
+  claim result.is_empty() == every loss in @losses { loss.lost_grams == 0 }
+  claim every named in result { @losses.has(named) and named.lost_grams > 0 }
+
+  // No group is passed over for one that gives up less than it does, or just as much.
+  claim every named in result {
+    every other in @losses { result.has(other) or is_hit_harder(named, other) }
+  }
+
   worst = @ranked_losses().first() else return []
+  prove @losses.has(worst) and is_worst(worst, @losses)
+  prove every one in @losses {
+    every another in @losses {
+      is_hit_harder(one, another) or share.rank(one.percent()) <= share.rank(another.percent())
+    }
+  } by {
+    share.rounding_keeps_the_order(
+      one.percent(),
+      one.lost_grams,
+      one.usual_grams,
+      another.percent(),
+      another.lost_grams,
+      another.usual_grams,
+    )
+  }
+
+  prove every other in @losses {
+    if is_worst(other, @losses) { other.percent() == worst.percent() }
+  }
+
   @losses.filter(loss => loss.lost_grams > 0 and loss.percent() == worst.percent())
 }
 
-// Largest share first.
+// Largest share first. Groups with exactly the same share stay in the map's order.
 pub fn Impact.ranked_losses(self) -> List<Loss> {
+  claim is_permutation(result, @losses)
+  claim result.sorted((one, another) => is_hit_harder(one, another))
+  claim keeps_ties(result, @losses, (one, another) => is_hit_harder(one, another))
+
   var ranked = @losses
   ranked.sort_with(
     (a, b) => i128(a.lost_grams) * b.usual_grams > i128(b.lost_grams) * a.usual_grams

@@ -168,26 +168,28 @@ fn read_places(entries: [Entry], chart: Chart) -> Places {
 }
 
 fn read_groups(entries: [Entry], gear: [Text], places: Places) -> List<Group> {
-  var groups = List<Group>()
+  var groups = List<(Text, List<Ground>)>()
   for entry in entries {
     if entry.word == "group" {
       name = name_in(entry)
-      if groups.any(group => group.name == name) {
+      if groups.any(((other, _)) => other == name) {
         fail mistake(entry.line, "another group has the same name")
       }
 
-      groups.push(Group { name, grounds: [] })
+      groups.push((name, []))
     } else if entry.word == "fishes" {
       edit group = groups.last() else fail mistake(entry.line, "this needs a `group:` above it")
-      group.grounds.push(read_ground(entry, gear, places))
+      group.1.push(read_ground(entry, gear, places))
     }
   }
 
-  if groups.first_where(group => group.grounds.is_empty()) is some(idle) {
-    fail Mistake { line: none, message: "the group `{idle.name}` has no `fishes:` line" }
-  }
+  groups.map(((name, grounds)) => {
+    if grounds.is_empty() {
+      fail Mistake { line: none, message: "the group `{name}` has no `fishes:` line" }
+    }
 
-  groups
+    Group { name, grounds }
+  })
 }
 
 fn read_ground(entry: Entry, known_gear: [Text], places: Places) -> Ground {

@@ -55,6 +55,31 @@ pub spec fn is_right_percent(shown: Percent, part: Int, whole: Int) -> Bool {
   }
 }
 
+// Puts percentages in order, by counting in halves.
+pub spec fn rank(shown: Percent) -> Int {
+  match shown {
+    :under_one => 1
+    :nearest(number) => number * 2
+    :over_99 => 199
+  }
+}
+
+// A larger share never shows as a smaller percentage.
+pub proof fn rounding_keeps_the_order(
+  small: Percent,
+  a: Int,
+  b: Int,
+  large: Percent,
+  c: Int,
+  d: Int,
+) {
+  require 0 <= a <= b, b > 0, is_right_percent(small, a, b)
+  require 0 <= c <= d, d > 0, is_right_percent(large, c, d)
+  require a * d <= c * b
+
+  claim rank(small) <= rank(large)
+}
+
 expect [0, 1, 10, 335, 990, 991, 1000].map(part => percent(part, 1000).text())
   == ["0%", "<1%", "1%", "34%", "99%", ">99%", "100%"]
 

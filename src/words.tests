@@ -37,3 +37,39 @@ test "the effects name who gives up the most and who is stranded" {
     "Netters would have nowhere to fish in January.",
   ]
 }
+
+// Each group catches 10 tonnes, and loses this many kg.
+fn losing(kilograms: [Int]) -> Impact {
+  bare = Cover { total: 0, protected: 0, fully_protected: 0 }
+  losses = List.filled_by(kilograms.size, at => Loss {
+    group: ["Ann", "Ben", "Cy"][at],
+    usual_grams: 10_000_000,
+    lost_grams: kilograms[at] * 1000,
+    stranded_months: [],
+  })
+
+  Impact { reef: bare, seagrass: bare, losses }
+}
+
+test "all who show the highest percentage are said to give up the most" {
+  expect verdict(losing([3250, 3249, 3349])) == "Ann and Cy would give up the most."
+  expect verdict(losing([3349, 3350, 3349])) == "Ben would give up the most."
+  expect verdict(losing([1, 0, 99])) == "Ann and Cy would give up the most."
+  expect verdict(losing([9999, 9901, 10_000])) == "Cy would give up the most."
+  expect verdict(losing([500, 500, 500])) == "Ann, Ben and Cy would give up the most."
+  expect verdict(losing(each([], [0, 0]))) == "Nobody gives up any catch."
+}
+
+test "losses are read from the largest share down, to the nearest kg" {
+  var effects = losing([0, 0, 2500])
+  effects.losses[0].lost_grams = 999
+  effects.losses[1].lost_grams = 1500
+  expect describe_impact(effects) == [
+    "The map has no reef.",
+    "The map has no seagrass.",
+    "Cy would give up 25% of their catch, or about 2,500 kg a year.",
+    "Ben would give up <1% of their catch, or about 2 kg a year.",
+    "Ann would give up <1% of their catch, or less than 1 kg a year.",
+    "Cy would give up the most.",
+  ]
+}

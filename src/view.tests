@@ -2,10 +2,7 @@
 import ./impact
 import ./meeting { Meeting }
 import ./samples { cove }
-
-fn render(edit session: ui.Session, edit app: App) -> Text {
-  session.render((edit provider) => with ui.View = edit provider { show(edit app) }).text()
-}
+import ./screens { render }
 
 // Returns the text on the screen after these keys are typed.
 fn screen_after(keys: Str) -> Text {

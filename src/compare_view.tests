@@ -1,0 +1,38 @@
+import ./impact
+import ./samples { lagoon, plans, random_plans }
+import ./screens { bars_after, lagoon_screen }
+
+test "each bar is beside its own name, and under its own proposal's" {
+  rows = lagoon_screen(plans(), "c").lines().map(line => line.trim_suffix("┃").trim_end())
+  expect rows[3..15] == [
+    "                Elders               Quiet                North",
+    "Habitat protected (█ all year, all gear  ▒ in part)",
+    "Reef            ██████████▒···  80%  ▒▒▒▒▒▒▒▒······  60%  ██████████····  70%",
+    "Seagrass        █████▒▒▒▒▒▒▒▒▒ 100%  ▒▒▒▒▒·········  33%  █████████·····  67%",
+    "Share of catch displaced",
+    "Netters         ████████······  54%  ··············   0%  ██████████████ 100%",
+    "Trappers        █████·········  39%  █·············   6%  ███████·······  50%",
+    "Divers          █████████████·  94%  ··············   0%  █·············   1%",
+    "Liners          ███████·······  50%  ··············   0%  ██████████████ 100%",
+    "                Divers would give    Trappers would give  Netters and Liners",
+    "                up the most.         up the most.         would give up the",
+    "                                                          most.",
+  ]
+}
+
+test "on any page, each column has the figures of the proposal that heads it" (seed: u64) {
+  proposals = random_plans(seed)
+  for at, current in proposals {
+    screen = lagoon_screen(proposals, "c" + "\x1b[C".repeat(at), ([60, 80, 120][seed % 3], 30))
+    shown = screens.compared(screen, proposals)
+    expect shown.has(current) and bars_after(screen, "Reef").size == shown.size
+    for column, proposal in shown {
+      effects = impact.assess(lagoon(), proposal.closures)
+      expect bars_after(screen, "Reef")[column].shows_cover(effects.reef)
+      expect bars_after(screen, "Seagrass")[column].shows_cover(effects.seagrass)
+      for loss in effects.losses {
+        expect bars_after(screen, loss.group)[column].shows_loss(loss)
+      }
+    }
+  }
+}

@@ -1,0 +1,66 @@
+// Runs the whole view with no terminal, and reads the screen as the meeting would.
+import extra/term_ui as ui
+import ./app { App }
+import ./closure { Proposal }
+import ./impact { Cover, Loss }
+import ./meeting { Meeting }
+import ./samples { lagoon }
+import ./share
+import ./view
+
+pub fn render(edit session: ui.Session, edit app: App) -> Text {
+  session.render((edit provider) => with ui.View = edit provider { view.show(edit app) }).text()
+}
+
+// Returns the text on the screen after these keys are typed, at a meeting about the lagoon.
+pub fn lagoon_screen(proposals: [Proposal], keys: Str, size: (Int, Int) = (80, 24)) -> Text {
+  var app = App { meeting: Meeting.new(lagoon(), proposals) }, session = ui.Session.new(size)
+  session.send_keys(keys, uses_alt: false)
+  render(edit session, edit app)
+}
+
+// Returns what a row has in `count` columns, from `first` on.
+pub fn cells(row: Str, first: Size, count: Size) -> Text {
+  all = row.char_list()
+  all[min(first, all.size)..].first_items(count).map(cell => "{cell}").join("")
+}
+
+// A bar as it's seen: how many cells it has of each kind, and the percentage after them.
+pub data Bar { solid: Size, shaded: Size, length: Size, percent: Text }
+
+// Returns the bars that are to the right of this label, from left to right.
+pub fn bars_after(screen: Str, label: Str) -> List<Bar> {
+  [words] = screen.lines().filter_map(line => {
+    found = (try line.trim_suffix("┃").cut_text("{label} ").1).words().list()
+    if found.get(1) is some(second) and second.ends_with("%") { found } else { none }
+  }) else panic("there isn't exactly one row of bars for {label}")
+
+  words.chunks(2).map(pair => Bar {
+    solid: pair[0].count("█"),
+    shaded: pair[0].count("▒"),
+    length: pair[0].char_count(),
+    percent: pair[1],
+  })
+}
+
+pub fn Bar.shows_cover(self, cover: Cover) -> Bool {
+  @shows(cover.fully_protected, cover.protected, cover.total)
+}
+
+pub fn Bar.shows_loss(self, loss: Loss) -> Bool {
+  @shows(loss.lost_grams, loss.lost_grams, loss.usual_grams)
+}
+
+fn Bar.shows(self, solid: Int, part: Int, whole: Int) -> Bool {
+  @solid == share.scaled(solid, whole, @length)
+    and @solid + @shaded == share.scaled(part, whole, @length)
+    and @percent == share.percent(part, whole).text()
+}
+
+// Returns the proposals whose names head the comparison's columns, from left to right.
+pub fn compared(screen: Str, proposals: [Proposal]) -> List<Proposal> {
+  below_title = screen.cut_text(" Lagoon · ").1 else panic("there's no title")
+  below_title.lines()[1].words().map(name => {
+    copy proposals.first_where(proposal => proposal.name == name) else panic("{name} is unknown")
+  })
+}

@@ -1,0 +1,52 @@
+import ./impact
+import ./samples { lagoon, plans, random_plans }
+import ./screens { bars_after, lagoon_screen }
+
+test "each bar is beside its own name, with the largest share first" {
+  screen = lagoon_screen(plans(), "")
+  beside_the_map = screen.lines()[2..13].map(line => screens.cells(line, 46, 34))
+  expect beside_the_map == [
+    "Habitat protected",
+    "Reef         ███████████▒▒···  80%",
+    "Seagrass     █████▒▒▒▒▒▒▒▒▒▒▒ 100%",
+    "█ all year, all gear  ▒ in part",
+    "",
+    "Share of catch displaced",
+    "Divers       ███████████████·  94%",
+    "Netters      █████████·······  54%",
+    "Liners       ████████········  50%",
+    "Trappers     ██████··········  39%",
+    "Divers would give up the most.",
+  ]
+}
+
+test "the bars are the current proposal's for the whole year, whatever the map shows" (seed: u64) {
+  proposals = random_plans(seed)
+  for at, proposal in proposals {
+    screen = lagoon_screen(proposals, "\x1b[C".repeat(at) + "gs\t".repeat(at), (80 + at * 20, 24))
+    effects = impact.assess(lagoon(), proposal.closures)
+    expect screen.contains("Lagoon · {proposal.name} ({at + 1} of {proposals.size})")
+    expect bars_after(screen, "Reef") is [bar] and bar.shows_cover(effects.reef)
+    expect bars_after(screen, "Seagrass") is [bar] and bar.shows_cover(effects.seagrass)
+    for loss in effects.losses {
+      expect bars_after(screen, loss.group) is [bar] and bar.shows_loss(loss)
+    }
+
+    expect screen.contains(words.verdict(effects).first_bytes(25))
+  }
+}
+
+test "the selected closure's own edges, months and gear are shown below the map" {
+  screen = lagoon_screen(plans(), "\t\x1b[B")
+  expect screen.lines()[18..21] == [
+    "Closure 2 of 3: May, Sep; nets, hand lines and spears",
+    "  1/2 east of the sight line through the rock and the mast",
+    "> 2/2 north of the sight line through the beacon and the palm",
+  ]
+}
+
+test "the ticked boxes are the closure's months and gear" {
+  screen = lagoon_screen(plans(), "\t\tt").replace("\u{a0}", " ")
+  ticked = screen.split_text("■ ").list()[1..].map(rest => rest.first_bytes(3))
+  expect ticked == ["Jan", "Feb", "Dec", "han", "tra"] and screen.count("□") == 11
+}

@@ -2,16 +2,27 @@
 import extra/term_ui as ui
 import extra/tui { Run, Style }
 import ./calendar
-import ./impact { Impact }
+import ./impact { Impact, Loss }
 
 const page_time = 4s
 const alarm = Style { color: :numbered(231), background: :numbered(160), bold: true }
 
 // Returns none if no group is stranded.
 pub fn names(effects: Impact) -> Text? {
+  claim (result is none) == every loss in effects.losses { loss.stranded_months.size == 0 }
+  claim every loss in effects.losses {
+    if loss.stranded_months.size > 0 and result is some(text) { text.contains(mention(loss)) }
+  }
+
   stranded = effects.stranded()
   if stranded.is_empty() { return none }
-  stranded.map(loss => "{loss.group} ({calendar.brief(loss.stranded_months)})").join(", ")
+  stranded.map(loss => mention(loss)).join(", ")
+}
+
+fn mention(loss: Loss) -> Text {
+  claim result.starts_with(loss.group) and result.contains(calendar.brief(loss.stranded_months))
+
+  "{loss.group} ({calendar.brief(loss.stranded_months)})"
 }
 
 // The banner takes up to half of the screen. If that isn't enough it turns its own pages, since

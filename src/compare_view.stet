@@ -12,6 +12,8 @@ const heading_style = Style { bold: true }
 
 // Returns the range of proposals that fits on the screen and includes the current one.
 fn page(meeting: Meeting, columns: Size) -> (Size, Size) {
+  claim result.0 <= meeting.position() < result.1 <= meeting.entries().size
+
   size = max((columns - label_columns - 1) / (min_proposal_columns + gap), 1)
   first = meeting.position() / size * size
   (first, min(first + size, meeting.entries().size))

@@ -1,6 +1,7 @@
 // Runs the whole view with no terminal, and reads the screen as the meeting would.
 import extra/term_ui as ui
 import ./app { App }
+import ./calendar
 import ./closure { Proposal }
 import ./impact { Cover, Loss }
 import ./meeting { Meeting }
@@ -63,4 +64,18 @@ pub fn compared(screen: Str, proposals: [Proposal]) -> List<Proposal> {
   below_title.lines()[1].words().map(name => {
     copy proposals.first_where(proposal => proposal.name == name) else panic("{name} is unknown")
   })
+}
+
+// Joins rows that were wrapped, and drops their indentation.
+pub fn unwrapped(rows: Str) -> Text { rows.words().list().join(" ").replace("- ", "-") }
+
+// Returns all that's above the title.
+pub fn banner_of(screen: Str) -> Text { unwrapped(screen.cut_text("Lagoon ·").0) }
+
+// What the banner has to say of one proposal, which is nothing if it strands nobody.
+pub fn stranded_by(proposal: Proposal) -> Text {
+  impact.assess(lagoon(), proposal.closures).losses
+    .filter(loss => loss.stranded_months.size > 0)
+    .map(loss => "{loss.group} ({calendar.brief(loss.stranded_months)})")
+    .join(", ")
 }

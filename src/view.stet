@@ -31,6 +31,16 @@ pub fn show(edit app: App) {
 
 // Covers every proposal that's on the screen.
 fn stranded(app: App, columns: Size) -> List<Text> {
+  claim if app.mode is :comparing {
+    every entry in compare_view.visible(app.meeting, columns) {
+      if banner.names(entry.impact) is some(names) {
+        any text in result { text.ends_with(names) }
+      }
+    }
+  } else {
+    if banner.names(app.shown().impact) is some(names) { result == [names] } else { result == [] }
+  }
+
   if app.mode is not :comparing { return [banner.names(app.shown().impact) else return []] }
 
   compare_view.visible(app.meeting, columns)

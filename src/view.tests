@@ -1,8 +1,8 @@
 // A Session runs the view with no terminal.
 import ./impact
 import ./meeting { Meeting }
-import ./samples { cove }
-import ./screens { render }
+import ./samples { cove, lagoon, plans, random_plans }
+import ./screens { banner_of, lagoon_screen, render, stranded_by }
 
 // Returns the text on the screen after these keys are typed.
 fn screen_after(keys: Str) -> Text {
@@ -85,6 +85,58 @@ test "proposals are compared side by side, and the banner covers each of them" {
   expect screen.lines()
     .any(line => line.words().filter(word => word.ends_with("%")) == ["67%", "33%"])
   expect screen.contains("west of") and screen.contains("east of")
+}
+
+test "the comparison's banner turns with its pages" {
+  expect banner_of(lagoon_screen(plans(), "c"))
+    == "NO GROUNDS LEFT: in Elders, Netters (Jan-Mar, May), Divers (Nov-Jan), Liners (Sep); "
+      + "in North, Netters (Jan-Jun), Liners (Jul, Sep)"
+  expect banner_of(lagoon_screen(plans(), "c" + "\x1b[C".repeat(each(3..6))))
+    == "NO GROUNDS LEFT: in East, Netters (Jun), Liners (Jul); in South, Divers (Nov-Jan); "
+      + "in Rest, Trappers (Aug)"
+  expect banner_of(lagoon_screen(plans(), "c\x1b[D")) == "NO GROUNDS LEFT: in West, Netters (Mar)"
+}
+
+const all_clear = "No group is left without grounds by what's shown here."
+
+test "at any width, the comparison's banner covers just the proposals that are on the screen" {
+  for columns in [40, 56, 57, 77, 78, 99, 120, 141, 200] {
+    for at in 0..plans().size {
+      screen = lagoon_screen(plans(), "c" + "\x1b[C".repeat(at), (columns, 24))
+      named = screens.compared(screen, plans())
+        .filter(proposal => stranded_by(proposal) != "")
+        .map(proposal => "in {proposal.name}, {stranded_by(proposal)}")
+      expect banner_of(screen)
+        == if named.is_empty() {
+          tui.truncate(all_clear, columns)
+        } else {
+          "NO GROUNDS LEFT: {named.join("; ")}"
+        }
+    }
+  }
+}
+
+test "every other screen's banner has the current proposal's groups and months" (seed: u64) {
+  proposals = random_plans(seed)
+  at = Int(seed % 5) % proposals.size
+  named = stranded_by(proposals[at])
+  for keys in ["", "gs", "m", "t", "r", "w", "?"] {
+    expect banner_of(lagoon_screen(proposals, "\x1b[C".repeat(at) + keys))
+      == if named == "" { all_clear } else { "NO GROUNDS LEFT: {named}" }
+  }
+}
+
+test "on a small screen, the banner's pages add up to all of it, whatever is below" {
+  var app = App { meeting: Meeting.new(lagoon(), plans()) }, session = ui.Session.new((20, 4))
+  session.send_keys(each("", "t", "w", "?"))
+  var seen = ""
+  for _ in 0..3 {
+    seen.add(" " + render(edit session, edit app).lines()[..2].join(" "))
+    session.advance(session.next_timeout() else panic("the banner has no timer"))
+  }
+
+  expect screens.unwrapped(seen)
+    == "NO GROUNDS LEFT: Netters (Jan-Mar, May), Divers (Nov-Jan), Liners (Sep)"
 }
 
 test "proposals that don't fit side by side are reached by the arrows" {

@@ -1,6 +1,7 @@
 import ./impact
+import ./listener
 import ./samples { lagoon, plans, random_plans }
-import ./screens { bars_after, lagoon_screen }
+import ./screens { bars_after, lagoon_screen, unwrapped }
 
 test "each bar is beside its own name, and under its own proposal's" {
   rows = lagoon_screen(plans(), "c").lines().map(line => line.trim_suffix("┃").trim_end())
@@ -34,5 +35,21 @@ test "on any page, each column has the figures of the proposal that heads it" (s
         expect bars_after(screen, loss.group)[column].shows_loss(loss)
       }
     }
+  }
+}
+
+test "each column describes its own proposal's closures, and names who gives up most" (seed: u64) {
+  proposals = random_plans(seed)
+  screen = lagoon_screen(proposals, "c" + "\x1b[D".repeat(Int(seed % 2)), (99, 140))
+  below_bars = screen.lines().split_where(line => line.starts_with("Liners   "))[1]
+  shown = screens.compared(screen, proposals)
+  width = 84 / shown.size
+  for column, proposal in shown {
+    text = unwrapped(
+      below_bars.map(line => screens.cells(line, 16 + column * width, width - 2)).join(" ")
+    )
+    expect text.starts_with(words.verdict(impact.assess(lagoon(), proposal.closures)))
+    expect listener.closures(lagoon(), text)
+      == proposal.closures.map(area => listener.audible(area))
   }
 }

@@ -1,4 +1,6 @@
-import ./samples { area, cove }
+import ./listener
+import ./map_file
+import ./samples { area, area_on, cove, lagoon }
 
 expect list(["a", "b", "c"]) == "a, b and c"
 
@@ -13,6 +15,59 @@ test "a closure is described by its landmarks, months and gear" {
     "It runs out to the edge of the map.",
     "It is closed to nets in June.",
   ]
+}
+
+test "every set of months is heard as it was meant" {
+  for bits in 1..4096 {
+    chosen = Month.all.filter(month => ((bits >> Int(month)) & 1) == 1)
+    expect listener.months(months(chosen)) == chosen
+  }
+}
+
+test "every choice of gear is heard as it was meant" {
+  chart = lagoon()
+  for bits in 1..16 {
+    banned = chart.gear.filter(name => ((bits >> (chart.gear.find(name) else 0)) & 1) == 1)
+    meant = area_on(chart, "AB", [:may], banned)
+    expect listener.closures(chart, spoken(meant)) == [meant]
+  }
+}
+
+test "each side of every sight line is heard as it was meant" {
+  chart = lagoon()
+  for from in chart.landmarks {
+    for to in chart.landmarks {
+      meant = Closure {
+        edges: [Edge.through(from, to) else continue],
+        months: [:may],
+        gear: ["nets"],
+      }
+
+      expect listener.closures(chart, spoken(meant)) == [meant]
+    }
+  }
+}
+
+fn spoken(area: Closure) -> Text {
+  describe_closure(lagoon(), 1, area).map(line => line.trim()).join(" ")
+}
+
+test "a closure is said to run off the map if it has water on any of the map's four edges" {
+  pool = map_file.parse("""
+    title: Pool
+    gear: nets
+    chart:
+      A...B
+      .....
+      .....
+      C...D
+    landmark: A a
+    landmark: B b
+    landmark: C c
+    landmark: D d
+    """)
+  inside = area_on(pool, each("AD CB", "DA CB", "AD BC", "DA BC"), [:may], ["nets"])
+  expect describe_closure(pool, 1, inside).has("It runs out to the edge of the map.")
 }
 
 test "a closure that's bounded all round isn't said to run off the map" {

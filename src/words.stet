@@ -8,11 +8,16 @@ import ./sight { Edge, Square }
 
 // Joins items as in "a, b and c".
 pub fn list(items: [Text]) -> Text {
+  claim every item in items { result.contains(item) }
+
   last = items.last() else return ""
   if items.size == 1 { last } else { "{items[..items.size - 1].join(", ")} and {last}" }
 }
 
 pub fn side(edge: Edge) -> Text {
+  claim result.starts_with("{edge.closed_side().title} of ")
+  claim result.contains(edge.from.name) and result.contains(edge.to.name)
+
   "{edge.closed_side().title} of the sight line through {edge.from.name} and {edge.to.name}"
 }
 
@@ -26,12 +31,25 @@ pub fn months(chosen: [Month]) -> Text {
 }
 
 pub fn gear(chart: Chart, banned: [Text]) -> Text {
+  claim if banned.size > 0 and every name in chart.gear { banned.has(name) } {
+    result == "all gear"
+  } else {
+    every name in banned { result.contains(name) }
+  }
+
   if banned.is_empty() { return "no gear" }
   if chart.gear.all(name => banned.has(name)) { "all gear" } else { list(banned) }
 }
 
 // Returns a line for each edge, between an opening line and the terms.
 pub fn describe_closure(chart: Chart, number: Int, area: Closure) -> List<Text> {
+  claim result.size >= area.edges.size + 2
+  claim every at, edge in area.edges { result[at + 1].contains(side(edge)) }
+  claim if area.months.size > 0 and area.gear.size > 0 {
+    result[result.size - 1].contains(gear(chart, area.gear))
+      and result[result.size - 1].contains(months(area.months))
+  }
+
   var lines: List<Text> = ["Closure {number} is all the water that lies"]
   for at, edge in area.edges {
     lines.push("  {side(edge)}{if at + 1 < area.edges.size { ", and" } else { "." }}")
@@ -88,6 +106,8 @@ fn cost(loss: Loss) -> Text {
 }
 
 pub fn verdict(effects: Impact) -> Text {
+  claim every loss in effects.hardest_hit() { result.contains(loss.group) }
+
   names = effects.hardest_hit().map(loss => loss.group)
   if names.is_empty() {
     "Nobody gives up any catch."

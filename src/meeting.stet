@@ -8,16 +8,35 @@ import ./impact { Impact }
 pub type Assessed { pub readonly proposal: Proposal, pub readonly impact: Impact }
 
 pub fn Assessed.new(chart: Chart, take proposal: Proposal) -> Assessed {
+  claim result.proposal == old proposal and is_current(result, chart)
+
   effects = impact.assess(chart, proposal.closures)
   Assessed { proposal, impact: effects }
+}
+
+pub spec fn is_current(entry: Assessed, chart: Chart) -> Bool {
+  entry.impact == impact.assess(chart, entry.proposal.closures)
 }
 
 type Table { entries: List<Frozen<Assessed>>, at: Size } where at < entries.size
 
 pub type Meeting { pub readonly chart: Frozen<Chart>, now: Table, past: List<Frozen<Table>> = [] }
+  // No proposal's figures are ever stale, even after an undo.
+  claim every entry in @now.entries { is_current(entry, @chart) }
+  claim every before in @past {
+    every entry in before.entries { is_current(entry, @chart) }
+  }
+
+  // Every change to the proposals can be taken back, and none uses up an earlier way back.
+  claim every method except [undo] {
+    (identical(@now.entries, old @now.entries) and identical(@past, old @past))
+      or identical(@past, old @past + [Frozen.of(old @now)])
+  }
 
 // There's always a proposal to draw on, so a new meeting begins with a blank one.
 pub fn Meeting.new(take chart: Chart, proposals: [Proposal]) -> Meeting {
+  claim if proposals.size > 0 { result.proposals() == proposals }
+
   var entries = proposals.map(proposal => Frozen.of(Assessed.new(chart, proposal)))
   if entries.is_empty() { entries.push(blank(chart, "Proposal 1")) }
   Meeting { chart: Frozen.of(chart), now: Table { entries, at: 0 } }
@@ -39,15 +58,23 @@ pub fn Meeting.proposals(self) -> List<Proposal> { @now.entries.map(entry => ent
 
 // Moves to a neighboring proposal, and around from the last to the first.
 pub fn Meeting.turn(edit self, step: Int) {
+  claim identical(@now.entries, old @now.entries)
+
   @now.at = (@now.at + step).floor_mod(@now.entries.size)
 }
 
 pub fn Meeting.set_closures(edit self, take closures: List<Closure>) {
+  claim only_revises_current(old self, self)
+  claim @current().proposal
+    == Proposal { name: (old self).current().proposal.name, closures: old closures }
+
   @revise(Proposal { name: @current().proposal.name, closures })
 }
 
 // Returns false if the name is blank or is another proposal's.
 pub fn Meeting.rename(edit self, typed: Str) -> Bool {
+  claim only_revises_current(old self, self) and @closures() == (old self).closures()
+
   name = unicode.trim(typed)
   if name == @current().proposal.name { return true }
   if name.is_empty() or @has_name(name) { return false }
@@ -57,6 +84,8 @@ pub fn Meeting.rename(edit self, typed: Str) -> Bool {
 
 // Adds a proposal at the end, and turns to it.
 pub fn Meeting.add(edit self, take closures: List<Closure>) {
+  claim identical(@now.entries, old @now.entries + [@current()]) and @closures() == old closures
+
   var entries = @now.entries
   entries.push(Frozen.of(Assessed.new(@chart, Proposal { name: @unused_name(), closures })))
   at = entries.size - 1
@@ -64,6 +93,10 @@ pub fn Meeting.add(edit self, take closures: List<Closure>) {
 }
 
 pub fn Meeting.remove_current(edit self) {
+  claim if old @now.entries.size > 1 {
+    identical(@now.entries, (old @now.entries).without(old @now.at))
+  }
+
   var entries = @now.entries
   _ = entries.remove(@now.at)
   if entries.is_empty() { entries.push(blank(@chart, "Proposal 1")) }
@@ -74,9 +107,24 @@ pub fn Meeting.remove_current(edit self) {
 // Takes back the last change, and turns to the proposal that it was made in. Returns false if there
 // isn't one.
 pub fn Meeting.undo(edit self) -> Bool {
+  claim result == (old @past.size > 0)
+  claim if result {
+    identical(old @past, @past + [Frozen.of(@now)])
+  } else {
+    identical(self, old self)
+  }
+
   before = @past.pop() else return false
   @now = before.into_owned()
   true
+}
+
+spec fn only_revises_current(before: Meeting, after: Meeting) -> Bool {
+  after.now.at == before.now.at
+    and identical(
+      after.now.entries,
+      before.now.entries.with_item_at(before.now.at, after.now.entries[after.now.at]),
+    )
 }
 
 fn Meeting.revise(edit self, take proposal: Proposal) {
@@ -86,7 +134,11 @@ fn Meeting.revise(edit self, take proposal: Proposal) {
   @change(Table { entries, at: @now.at })
 }
 
-fn Meeting.change(edit self, take next: Table) { @past.push(Frozen.of(replace(edit @now, next))) }
+fn Meeting.change(edit self, take next: Table) {
+  proved require every entry in next.entries { is_current(entry, @chart) }
+
+  @past.push(Frozen.of(replace(edit @now, next)))
+}
 
 fn Meeting.has_name(self, name: Str) -> Bool {
   @now.entries.any(entry => entry.proposal.name == name)

@@ -21,6 +21,16 @@ pub fn Cursor.other_row(self) -> Cursor {
 
 // Ticks or clears the box at the cursor.
 pub fn toggled(area: Closure, cursor: Cursor, all_gear: [Text]) -> Closure {
+  claim result.edges == area.edges
+  claim every month: Month {
+    (result.months.has(month) != area.months.has(month)) == (cursor == :month(month))
+  }
+
+  claim every name in all_gear {
+    (result.gear.has(name) != area.gear.has(name))
+      == (cursor is :gear(at) and all_gear.get(at) == name)
+  }
+
   match cursor {
     :month(chosen) => Closure {
       ..area,

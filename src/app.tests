@@ -1,0 +1,71 @@
+// These tests press keys, and look at what becomes of the proposals.
+import extra/term_ui as ui
+import ./closure { Proposal }
+import ./samples { area_on, lagoon, plans }
+import ./screens { lagoon_screen, render }
+import ./view
+
+fn proposals_after(keys: Str) -> List<Proposal> {
+  var app = App { meeting: Meeting.new(lagoon(), plans()) }, session = ui.Session.new((80, 24))
+  session.send_keys(keys, uses_alt: false)
+  _ = render(edit session, edit app)
+  app.meeting.proposals()
+}
+
+// The sample proposals, with another closure in place of the first one's second.
+fn with_second(sides: Str, months: [Month], gear: [Text]) -> List<Proposal> {
+  var proposals = plans()
+  proposals[0].closures[1] = area_on(lagoon(), sides, months, gear)
+  proposals
+}
+
+test "an edit changes the selected edge or term of the selected closure, and nothing else" {
+  months: List<Month> = [:may, :september]
+  gear: List<Text> = ["nets", "hand lines", "spears"]
+  expect with_second("BA DC", months, gear) == plans()
+
+  expect proposals_after("\t\x7f") == with_second("DC", months, gear)
+  expect proposals_after("\t\x1b[B\x7f") == with_second("BA", months, gear)
+  expect proposals_after("\t\x1b[Bm \r") == with_second("BA CD", months, gear)
+  expect proposals_after("\tebe\r") == with_second("BA DC BE", months, gear)
+  expect proposals_after("\tt\x1b[D ") == with_second("BA DC", months + [:december], gear)
+  expect proposals_after("\tt\t\x1b[D ") == with_second("BA DC", months, gear[..2])
+  expect proposals_after("\tta") == with_second("BA DC", Month.all, gear)
+  expect proposals_after("\tt\ta") == with_second("BA DC", months, lagoon().gear)
+}
+
+test "x removes the selected closure, and says so" {
+  at = each(0..3)
+  var expected = plans()
+  _ = expected[0].closures.remove(at)
+  expect proposals_after("\t".repeat(at) + "x") == expected
+  expect lagoon_screen(plans(), "\t".repeat(at) + "x").contains("The closure is removed.")
+}
+
+test "X removes the current proposal, and says which" {
+  expect proposals_after("\x1b[CX") == plans()[..1] + plans()[2..]
+  expect lagoon_screen(plans(), "\x1b[CX").contains("Quiet is removed.")
+}
+
+test "undo turns to the proposal that it changes, and says so" {
+  keys = "\x1b[Cx\x1b[C\x1b[Cu"
+  expect proposals_after(keys) == plans()
+  expect lagoon_screen(plans(), keys).contains("Lagoon · Quiet (2 of 7)")
+  expect lagoon_screen(plans(), keys).contains("The last change is undone.")
+}
+
+test "looking changes nothing, and nor does an edge or a name that's given up" {
+  looks = each("gs\t\x1b[B\x1b[C", "c\x1b[CxXw\x1b[DxXu\r", "?x", "t\t\x1b[C\r")
+  expect proposals_after(looks + each("", "nab\x1b", "ecd\x1b", "m \x1b", "rxX\x1b")) == plans()
+}
+
+test "the comparison highlights the current proposal, which is the one that Enter goes back to" {
+  at = each(0..7)
+  var app = App { meeting: Meeting.new(lagoon(), plans()) }, session = ui.Session.new((80, 24))
+  session.send_keys("c" + "\x1b[C".repeat(at))
+  frame = session.render((edit provider) => with ui.View = edit provider { view.show(edit app) })
+  expect ui.highlighted_text(frame).lines()[1].trim() == plans()[at].name
+
+  session.send_keys("\r")
+  expect render(edit session, edit app).contains("Lagoon · {plans()[at].name} (")
+}

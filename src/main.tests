@@ -75,6 +75,13 @@ test "proposals are saved however the program ends, and are there next time" {
   expect main() == 0 and saved() == [("Elders", 1), ("Proposal 2", 2)]
 }
 
+test "proposals are saved if the keyboard goes away" {
+  run_as_written()
+  Stdin.stays_open = false
+  Stdin.after(1s, "nab\r")
+  expect main() == 130 and saved() == [("Proposal 1", 1)]
+}
+
 test "only looking saves nothing" {
   run_as_written()
   Stdin.after(1s, "gsc")
@@ -106,6 +113,24 @@ test "a save that failed is tried again" {
       expect saved() == [("Proposal 1", 2)]
     },
   )
+}
+
+test "a change that's undone after its save half failed doesn't stay in the file" {
+  run_as_written()
+  Fs.syncs_before_failure = 1  // The file is replaced, and then its folder can't be synced.
+  Stdin.after(1s, "nab\r")
+  Stdin.after(1300ms, "u")
+  Stdin.after(3s, "q")
+  _ = tasks.all(
+    () => { expect main() == 0 },
+    () => {
+      _ = tasks.sleep(1250ms)
+      expect saved() == [("Proposal 1", 1)]
+      _ = tasks.sleep(1s)
+      Fs.syncs_before_failure = none
+    },
+  )
+  expect saved() == [("Proposal 1", 0)]
 }
 
 test "a file that doesn't hold proposals is left alone" {

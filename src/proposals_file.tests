@@ -1,5 +1,5 @@
 import ./map_file
-import ./samples { area, cove, cove_text }
+import ./samples { area, cove, cove_text, lagoon, plans, random_plans }
 
 fn elders() -> Proposal {
   Proposal { name: "Elders", closures: [area("BA", [:may], ["nets"])] }
@@ -18,6 +18,17 @@ test "proposals read back as they were saved" (name: Text, chosen: List<Month>) 
     Proposal { name },
   ]
   expect decode(cove(), encode(proposals)) == proposals
+}
+
+test "every closure, edge, month and kind of gear is read back" (seed: u64) {
+  proposals = plans() + random_plans(seed)
+  expect decode(lagoon(), encode(proposals)) == proposals
+}
+
+test "a closure doesn't spread to gear that's added to the map" {
+  proposals = [Proposal { name: "All", closures: [area("AB", [:may], cove().gear)] }]
+  richer = map_file.parse(cove_text.replace("gear: nets", "gear: spears, nets"))
+  expect decode(richer, encode(proposals)) == proposals
 }
 
 test "an edge follows its landmarks when the map is corrected" {

@@ -99,7 +99,7 @@ pub fn plans() -> List<Proposal> {
       closures: [
         area_on(chart, "AB", Month.all, chart.gear),
         area_on(chart, "BA DC", [:may, :september], ["nets", "hand lines", "spears"]),
-        area_on(chart, "CD EB", [:december, :january, :february], ["hand lines", "traps"]),
+        area_on(chart, "CD EB", [:january, :february, :december], ["hand lines", "traps"]),
       ],
     },
     Proposal { name: "Quiet", closures: [area_on(chart, "CD", [:june], ["traps"])] },

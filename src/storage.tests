@@ -20,6 +20,23 @@ test "of two programs that save at once, one is refused and the other's work is 
   expect open("cove.json", cove()).1 == [Proposal { name: if ann { "Ann" } else { "Ben" } }]
 }
 
+test "a file that can't be read isn't taken for one with no proposals" {
+  Fs.files["cove.json"] = proposals_file.encode([Proposal { name: "Ann" }]).into_bytes()
+  Fs.denied = ["cove.json"]
+  expect open("cove.json", cove()) fails Unreadable { .. }
+}
+
+test "an older copy that somebody has put back isn't overwritten" {
+  run_as_written()
+  var file = open("cove.json", cove()).0
+  file.save([Proposal { name: "First" }])
+  backup = copy Fs.files["cove.json"]
+  file.save([Proposal { name: "Second" }])
+  Fs.files["cove.json"] = backup
+  expect file.save([Proposal { name: "Third" }]) fails NotSaved { .. }
+  expect Fs.files["cove.json"] == backup
+}
+
 test "a power cut leaves the last save that worked, or a later one" {
   var file = open("cove.json", cove()).0, last_saved = 0
   file.save([Proposal { name: "0" }])

@@ -169,6 +169,13 @@ test "stranded groups are named on every screen, even a small one" {
     .contains("Netters (Jan-Mar), Trappers (all year)")
 }
 
+test "a failed save is told on every screen" {
+  var app = App { meeting: Meeting.new(lagoon(), plans()), save_problem: "the disk is full" }
+  var session = ui.Session.new((80, 24))
+  session.send_keys(each("", "n", "t", "r", "c", "w", "?", "x"))
+  expect render(edit session, edit app).contains("NOT SAVED: the disk is full")
+}
+
 test "no screen crashes for lack of room" {
   var app = App { meeting: Meeting.new(cove(), []) }
   var session = ui.Session.new((each(0, 1, 2, 15), each(0, 1, 5)))

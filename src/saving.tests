@@ -1,0 +1,87 @@
+// These tests run main as a process, on a simulated machine whose disk and power can fail.
+import extra/tui
+import server/scenarios {
+  HostProcess, becomes_true, power_loss, read_file, set_disk_fault, start_command, wait,
+}
+import ./main
+import ./proposals_file
+import ./samples { cove_text }
+
+with scenarios
+
+fn on_a_machine(scene: fn()) {
+  scenarios.run(main.main, autostart: false, files: [("cove.map", cove_text)], scene)
+}
+
+fn start_table() -> HostProcess {
+  table = start_command("cove.map cove.json", has_terminal: true)
+  expect becomes_true(1s, () => screen_of(table).contains("Cove"))
+  table
+}
+
+fn screen_of(table: HostProcess) -> Text {
+  var pane = tui.Pane.new(80, 24, 0)
+  _ = pane.push(table.terminal_output().bytes)
+  pane.frame(0).text()
+}
+
+// Types the keys, and allows half a second for a save.
+fn press(table: HostProcess, keys: Str) {
+  table.type_text(keys)
+  wait(500ms)
+}
+
+fn quit(table: HostProcess) -> Int? {
+  table.type_text("q")
+  table.wait_for_exit(5s)
+}
+
+// Returns each proposal's name and its number of closures.
+fn outline(contents: Str) -> List<(Text, Size)> {
+  proposals_file.decode(samples.cove(), contents)
+    .map(proposal => (proposal.name, proposal.closures.size))
+}
+
+fn on_disk() -> List<(Text, Size)> { outline(read_file("cove.json") else return []) }
+
+fn printed_by(table: HostProcess) -> List<(Text, Size)> {
+  output = table.stdout()
+  outline(output[output.find_bytes("\{") else return []..=output.find_last('}') else return []])
+}
+
+test "a change to any proposal outlasts a power cut half a second later" {
+  on_a_machine(() => {
+    table = start_table()
+    press(table, "nab\rd")
+    press(table, "\x1b[Dnac\r")
+    power_loss()
+    expect on_disk() == [("Proposal 1", 2), ("Proposal 2", 1)]
+  })
+}
+
+test "NOT SAVED stays for as long as the disk fails, and no longer" {
+  on_a_machine(() => {
+    table = start_table()
+    press(table, "nab\r")
+    set_disk_fault(each(:full, :error))
+    press(table, "d")
+    press(table, "c")
+    expect screen_of(table).contains("NOT SAVED")
+
+    set_disk_fault(:ok)
+    wait(500ms)
+    expect not screen_of(table).contains("NOT SAVED")
+    expect on_disk() == [("Proposal 1", 1), ("Proposal 2", 1)] and quit(table) == 0
+  })
+}
+
+test "of two tables on one file, the second is told, and prints all of its proposals" {
+  on_a_machine(() => {
+    (ann, ben) = (start_table(), start_table())
+    press(ann, "rAnn\r")
+    press(ben, "rBen\rnab\rd")
+    expect screen_of(ben).contains("NOT SAVED: another program has changed the proposals file")
+    expect quit(ben) == 1 and printed_by(ben) == [("Ben", 1), ("Proposal 2", 1)]
+    expect quit(ann) == 0 and on_disk() == [("Ann", 0)]
+  })
+}

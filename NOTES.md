@@ -37,5 +37,7 @@
 - Proposals refer to landmarks and gear by name, so they follow a landmark that's moved on the map,
   and don't cover gear that's added to it. If a name is gone, the program refuses to start, and leaves
   the proposals file alone.
-- If a save fails, or another program has changed the proposals file, the screen says NOT SAVED and
-  the meeting goes on. What's still unsaved at the end is printed, and the exit code is 1.
+- If a save fails, or finds that another program has changed the proposals file, the screen says NOT
+  SAVED and the meeting goes on. What's still unsaved at the end is printed, and the exit code is 1.
+- A run that has saved anything looks at the file again as it ends. If the file is gone, it's saved
+  again. If another program has changed it, it's left alone, and the proposals count as unsaved.

@@ -82,8 +82,9 @@ fn run_on_screen(edit state: State) -> ui.Ending {
   ending
 }
 
+// The file is looked at again here, since something may have happened to it after the last save.
 fn save_or_print(edit state: State) {
-  if not state.has_changes() { return }
+  if not state.has_changes() and not state.file.has_lost_a_save() { return }
   state.save() catch e {
     Console.print(proposals_file.encode(state.app.meeting.proposals()))
     fail Failure { message: "can't save the proposals, so they're printed above: {e.reason}" }

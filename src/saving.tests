@@ -1,7 +1,8 @@
 // These tests run main as a process, on a simulated machine whose disk and power can fail.
 import extra/tui
 import server/scenarios {
-  HostProcess, becomes_true, power_loss, read_file, set_disk_fault, start_command, wait,
+  HostProcess, becomes_true, main_host, power_loss, read_file, set_disk_fault, start_command, wait,
+  write_file,
 }
 import ./main
 import ./proposals_file
@@ -83,5 +84,55 @@ test "of two tables on one file, the second is told, and prints all of its propo
     expect screen_of(ben).contains("NOT SAVED: another program has changed the proposals file")
     expect quit(ben) == 1 and printed_by(ben) == [("Ben", 1), ("Proposal 2", 1)]
     expect quit(ann) == 0 and on_disk() == [("Ann", 0)]
+  })
+}
+
+test "proposals that were saved aren't lost unnoticed if their file is replaced afterward" {
+  on_a_machine(() => {
+    table = start_table()
+    press(table, "nab\r")
+    theirs = proposals_file.encode([])
+    write_file("cove.json", theirs)
+    expect quit(table) == 1 and printed_by(table) == [("Proposal 1", 1)]
+    expect read_file("cove.json") == theirs
+  })
+}
+
+test "proposals whose file has been removed are saved again at the end" {
+  on_a_machine(() => {
+    table = start_table()
+    press(table, "nab\r")
+    main_host().edit_disk((edit disk) => _ = disk.files.swap_remove("cove.json"))
+    expect on_disk() == []
+    expect quit(table) == 0 and on_disk() == [("Proposal 1", 1)]
+  })
+}
+
+test "a table that only looked doesn't mind another's changes" {
+  on_a_machine(() => {
+    press(start_table(), "nab\r")
+    (ann, ben) = (start_table(), start_table())
+    press(ann, "rAnn\r")
+    press(ben, "gw")
+    expect quit(ben) == 0 and on_disk() == [("Ann", 1)]
+  })
+}
+
+test "a disk that fills after the last save is no trouble" {
+  on_a_machine(() => {
+    table = start_table()
+    press(table, "nab\r")
+    set_disk_fault(:full, optional: true)  // Nothing should be written, so nothing meets it.
+    expect quit(table) == 0 and on_disk() == [("Proposal 1", 1)]
+  })
+}
+
+test "a hangup after the last save doesn't look like a lost file" {
+  on_a_machine(() => {
+    table = start_table()
+    press(table, "nab\r")
+    table.signal(each(:hup, :term))
+    expect table.wait_for_exit(5s) is not none and printed_by(table) == []
+    expect on_disk() == [("Proposal 1", 1)]
   })
 }

@@ -9,6 +9,7 @@ pub type Storage {
   // What the file may hold if nobody else has touched it. A save that failed may still have been
   // written, so there can be several.
   own_contents: List<List<u8>>,
+  has_saved: Bool = false,
 }
 
 pub data NotSaved { reason: Text }
@@ -38,4 +39,12 @@ pub fn Storage.save(edit self, proposals: [Proposal]) {
   }
 
   @own_contents = [contents]
+  @has_saved = true
+}
+
+// Whether the file has been changed, removed or made unreadable since this program saved it.
+pub fn Storage.has_lost_a_save(self) -> Bool {
+  if not @has_saved { return false }
+  contents = io.read(@path) catch _ { return true }
+  not @own_contents.has(contents)
 }

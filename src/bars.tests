@@ -11,3 +11,9 @@ test "a tiny loss still shows, and a tiny remainder too" {
   expect drawn(for_loss(loss, 10)) == "█····  <1%"
   expect drawn(for_loss(Loss { ..loss, lost_grams: 8999 }, 10)) == "████· >99%"
 }
+
+test "a stranded group's bar is red" {
+  loss = Loss { group: "G", usual_grams: 9000, lost_grams: 4000, stranded_months: [] }
+  expect for_loss(loss, 10)[0].style.color == :yellow
+  expect for_loss(Loss { ..loss, stranded_months: [:may] }, 10)[0].style.color == :red
+}

@@ -29,6 +29,12 @@ test "a group's grounds are drawn in their season, as kept or lost" {
   expect picture(Layers { ..layers, months: [:january] })[1] == `oooo  **""""`
 }
 
+test "a square is drawn as lost if it's lost with any gear, in any month that's shown" {
+  grounds = cove().groups[0].grounds + cove().groups[1].grounds
+  closures = [area("AB", [:february], [each("nets", "traps")])]
+  expect picture(Layers { months: Month.all, grounds, closures })[1] == "xxxx//oooooo"
+}
+
 test "a sight line runs through its landmarks" {
   line = area("BA", [], []).edges[0]
   expect picture(Layers { months: [], active_line: line })[1] == `**** •**""""`

@@ -50,3 +50,18 @@ test "the ticked boxes are the closure's months and gear" {
   ticked = screen.split_text("■ ").list()[1..].map(rest => rest.first_bytes(3))
   expect ticked == ["Jan", "Feb", "Dec", "han", "tra"] and screen.count("□") == 11
 }
+
+// Returns what's drawn for each square of one row of the lagoon, which has four columns and two
+// rows of characters for each square on a screen of this size.
+fn map_row(keys: Str, row: Size) -> Text {
+  line = lagoon_screen(plans(), keys).lines()[3 + row * 2].char_list()
+  List.filled_by(10, column => "{line[column * 4 + 3]}").join("")
+}
+
+test "the map shows every closure that's in season, and the chosen group's grounds" {
+  expect map_row("", 2) == `░**//""//░`
+  expect map_row("sss", 2) == `░**//""  ░`
+  expect map_row("gg", 4) == `░*"///oooo`
+}
+
+test "the map follows an edge before it's fixed" { expect map_row("sssm ", 2) == `░** •""//░` }

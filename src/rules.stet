@@ -77,14 +77,7 @@ pub proof fn only_a_full_match_costs_catch(group: Group, closures: [Closure]) {
       and (displaced_from(ground, closures) > 0) == is_matched(ground, closures)
   } by {
     no_ground_loses_more_than_its_catch(ground, closures)
-    only_a_matched_ground_loses_catch(ground, closures)
   }
-}
-
-proof fn only_a_matched_ground_loses_catch(ground: Ground, closures: [Closure]) {
-  claim (displaced_from(ground, closures) > 0) == is_matched(ground, closures)
-
-  prove (lost_square_months(ground, closures) > 0) == is_matched(ground, closures)
 }
 
 pub proof fn nobody_loses_more_than_they_catch(group: Group, closures: [Closure]) {
@@ -144,12 +137,6 @@ pub proof fn listing_counts_nothing_twice(one: Ground, another: Ground, closures
 
   same_members_are_a_permutation(one.squares, another.squares)
   same_members_are_a_permutation(one.months, another.months)
-  prove every month in one.months {
-    one.squares.count(square => is_banned(square, month, one.gear, closures))
-      == another.squares.count(square => is_banned(square, month, another.gear, closures))
-  }
-
-  prove lost_square_months(one, closures) == lost_square_months(another, closures)
 }
 
 proof fn same_members_are_a_permutation<T: Exact>(one: [T], another: [T]) {

@@ -26,7 +26,7 @@
   about where it would fish instead. The loss from each ground is rounded up to a gram, but not to
   its whole catch while any of it is open.
 - Who gives up the most goes by that share, not by weight. Groups that show the same percentage are
-  all named.
+  all named. Bars with exactly the same share stay in the map's order.
 - 0% and 100% mean none and all. Anything else within 1% of them shows as <1% or >99%. Other
   shares go to the nearest percent, and a half rounds up.
 - A new closure covers all year and all gear. One with no months or no gear closes nothing.

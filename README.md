@@ -51,15 +51,56 @@ A map is a text file like this one. Lines that begin with `//` are comments.
   `all year`), and the catch in kg in each of those months.
 
 ## What's proved
-For any map and any closures, the figures behind the bars follow these rules:
+These hold for any map and any closures, whenever the code returns an answer.
+
+**The figures**
 - Each square of reef or seagrass is counted once, however many closures cover it.
+- No ground lists a square or a month twice, so its catch depends only on which of them it has.
 - The catch that a group loses depends only on where, when and with what it may not fish, and not on
-  how the closures overlap. It's never more than the group catches.
+  how the closures overlap. It's never more than the group catches, and it's all of that only if
+  every ground is closed in every month that it's fished.
 - A group loses catch if and only if the place, the month and the gear all match one closure.
 - A group is listed as stranded in exactly those months when it has grounds and all are closed to it.
-- A sight line passes through both of its landmarks, and the compass direction that's read aloud
-  leads into its closed side.
+- A percentage is the nearest whole one, or <1% or >99%, and 0% and 100% mean none and all. A bar's
+  length is worked out to within one cell of the truth.
+- Groups are ranked by the share of their own catch that they lose. Those who give up the most are
+  exactly those who lose something and show the same percentage as the worst hit. No group is passed
+  over for one that loses a smaller share, or the same one.
 
-The rest is only tested: reading the map, snapping, the sentences, the percentages, ranking who gives
-up the most, undo, saving, and putting the figures and the stranded groups' names on the screen.
-Overflow and indexes that aren't proved safe are checked at run time.
+The proofs start from the map once it has been read. Reading it is only tested.
+
+**The text**
+- The banner's text has every stranded group's name, for the proposal that's shown or for each one on
+  the comparison's page.
+- A sight line passes through both of its landmarks, and the point of the compass that's chosen for
+  it leads into its closed side.
+- A closure's description has a line for each edge, with both landmarks and that point of the
+  compass. If the closure is in force, it names each kind of gear that's banned, or says "all gear"
+  when all are.
+- The sentence about who gives up the most names each of those groups.
+
+These show that nothing is left out of the text. That nothing false is added, and how months and
+directions are worded, is only tested.
+
+**The proposals**
+- The figures that are kept with a proposal are always its own, even after an undo.
+- Changing a proposal's closures or its name leaves every other proposal alone, and so does adding
+  or removing one. Every change can be undone, which restores exactly what was there.
+- Ticking a box changes that month or that kind of gear, and nothing else.
+
+Which of those changes a key makes is only tested, as are the figures for an edge that isn't fixed yet.
+
+## What's only tested
+- **The screen.** No proof reaches it. Tests read the bars, the banner and the words back off it,
+  beside the map and on each page of the comparison, for set and for random proposals.
+- **That the words mean what the bars count.** A listener, who has only the map and the text on the
+  screen, has to redraw the same closures and get the same figures. It's also tried on every set of
+  months, and on every choice of gear and every sight line of a sample map.
+- **Saving,** with a failing disk, a power cut, two programs on one file, and a file that's removed
+  or replaced.
+- Snapping, and drawing the map.
+
+## What's checked at run time
+Overflow and indexes that aren't proved safe are checked as the program runs. So, where they aren't
+proved, are the conditions that an edge's landmarks differ, that a ground has squares and months, and
+that a share lies between none and all of its whole.

@@ -64,7 +64,7 @@ pub spec fn rank(shown: Percent) -> Int {
   }
 }
 
-// A larger share never shows as a smaller percentage.
+// A larger share never shows as a smaller percentage. The shares are a of b, and c of d.
 pub proof fn rounding_keeps_the_order(
   small: Percent,
   a: Int,
@@ -78,6 +78,21 @@ pub proof fn rounding_keeps_the_order(
   require a * d <= c * b
 
   claim rank(small) <= rank(large)
+
+  // The larger share is past each mark that the smaller is: 0%, 1%, 99%, 100% and its own rounding.
+  passes_the_same_marks(0, a, b, c, d)
+  passes_the_same_marks(2, a, b, c, d)
+  passes_the_same_marks(198, a, b, c, d)
+  passes_the_same_marks(200, a, b, c, d)
+  passes_the_same_marks(rank(small) - 1, a, b, c, d)
+}
+
+// The mark is in halves of a percent.
+proof fn passes_the_same_marks(mark: Int, a: Int, b: Int, c: Int, d: Int) {
+  require b > 0, d > 0, a * d <= c * b
+
+  claim if mark * b <= a * 200 { mark * d <= c * 200 }
+  claim if mark * b < a * 200 { mark * d < c * 200 }
 }
 
 expect [0, 1, 10, 335, 990, 991, 1000].map(part => percent(part, 1000).text())

@@ -22,9 +22,9 @@
   headland too, unless another edge cuts that off.
 - A ground's catch is spread evenly over its squares, and is the same in each of its months. A
   place's paint on land is ignored.
-- A group's share is the part of its own yearly catch that came from closed water. Nothing is assumed
-  about where it would fish instead. The loss from each ground is rounded up to a gram, but not to
-  its whole catch while any of it is open.
+- A group's share is the part of its own yearly catch that came from closed water. Nothing is
+  assumed about where it would fish instead. The loss from each ground is rounded up to a gram, but
+  not to its whole catch while any of it is open.
 - Who gives up the most goes by that share, not by weight. Groups that show the same percentage are
   all named. Bars with exactly the same share stay in the map's order.
 - 0% and 100% mean none and all. Anything else within 1% of them shows as <1% or >99%. Other
@@ -35,8 +35,8 @@
   the names need more than half of it, the banner turns a page every 4 seconds.
 - Undo goes back as far as the start of this run.
 - Proposals refer to landmarks and gear by name, so they follow a landmark that's moved on the map,
-  and don't cover gear that's added to it. If a name is gone, the program refuses to start, and leaves
-  the proposals file alone.
+  and don't cover gear that's added to it. If a name is gone, the program refuses to start, and
+  leaves the proposals file alone.
 - If a save fails, or finds that another program has changed the proposals file, the screen says NOT
   SAVED and the meeting goes on. What's still unsaved at the end is printed, and the exit code is 1.
 - A run that has saved anything looks at the file again as it ends. If the file is gone, it's saved

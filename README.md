@@ -60,7 +60,8 @@ These hold for any map and any closures, whenever the code returns an answer.
   how the closures overlap. It's never more than the group catches, and it's all of that only if
   every ground is closed in every month that it's fished.
 - A group loses catch if and only if the place, the month and the gear all match one closure.
-- A group is listed as stranded in exactly those months when it has grounds and all are closed to it.
+- A group is listed as stranded in exactly those months when it has grounds and all are closed to
+  it.
 - A percentage is the nearest whole one, or <1% or >99%, and 0% and 100% mean none and all. A bar's
   length is worked out to within one cell of the truth.
 - Groups are ranked by the share of their own catch that they lose. Those who give up the most are
@@ -70,8 +71,8 @@ These hold for any map and any closures, whenever the code returns an answer.
 The proofs start from the map once it has been read. Reading it is only tested.
 
 **The text**
-- The banner's text has every stranded group's name, for the proposal that's shown or for each one on
-  the comparison's page.
+- The banner's text has every stranded group's name, for the proposal that's shown or for each one
+  on the comparison's page.
 - A sight line passes through both of its landmarks, and the point of the compass that's chosen for
   it leads into its closed side.
 - A closure's description has a line for each edge, with both landmarks and that point of the
@@ -88,7 +89,8 @@ directions are worded, is only tested.
   or removing one. Every change can be undone, which restores exactly what was there.
 - Ticking a box changes that month or that kind of gear, and nothing else.
 
-Which of those changes a key makes is only tested, as are the figures for an edge that isn't fixed yet.
+Which of those changes a key makes is only tested, as are the figures for an edge that isn't fixed
+yet.
 
 ## What's only tested
 - **The screen.** No proof reaches it. Tests read the bars, the banner and the words back off it,
@@ -102,5 +104,5 @@ Which of those changes a key makes is only tested, as are the figures for an edg
 
 ## What's checked at run time
 Overflow and indexes that aren't proved safe are checked as the program runs. So, where they aren't
-proved, are the conditions that an edge's landmarks differ, that a ground has squares and months, and
-that a share lies between none and all of its whole.
+proved, are the conditions that an edge's landmarks differ, that a ground has squares and months,
+and that a share lies between none and all of its whole.

@@ -69,3 +69,7 @@ test "the comparison highlights the current proposal, which is the one that Ente
   session.send_keys("\r")
   expect render(edit session, edit app).contains("Lagoon · {plans()[at].name} (")
 }
+
+test "both sides of one sight line don't make a closure" {
+  expect lagoon_screen([], "ncd\recd \r").contains("No water lies inside these edges.")
+}

@@ -1,8 +1,10 @@
 // These tests press keys, and look at what becomes of the proposals.
+import random
 import extra/term_ui as ui
 import ./closure { Proposal }
 import ./samples { area_on, lagoon, plans }
 import ./screens { lagoon_screen, render }
+import ./sight { Square }
 import ./view
 
 fn proposals_after(keys: Str) -> List<Proposal> {
@@ -72,4 +74,40 @@ test "the comparison highlights the current proposal, which is the one that Ente
 
 test "both sides of one sight line don't make a closure" {
   expect lagoon_screen([], "ncd\recd \r").contains("No water lies inside these edges.")
+}
+
+// Tries a boat at the middle, the sides and the corners of each square of sea, and returns for each
+// square how many of those 9 spots are clear of every edge, on its closed side.
+fn moorings(area: Closure) -> List<Size> {
+  lagoon().sea().map(square => {
+    spots = List.filled_by(9, at => Square {
+      column: square.column * 2 + at % 3 - 1,
+      row: square.row * 2 + at / 3 - 1,
+    })
+
+    spots.count(spot => area.edges.all(edge => {
+      (a, b) = (edge.from.square, edge.to.square)
+      (b.column - a.column) * (spot.row - a.row * 2)
+        > (b.row - a.row) * (spot.column - a.column * 2)
+    }))
+  })
+}
+
+test "a closure has room for a boat, and an edge is fixed if it leaves a whole square" (seed: u64) {
+  var app = App { meeting: Meeting.new(lagoon(), []) }, session = ui.Session.new((80, 24))
+  var chance = random.new(seed)
+  session.send_keys("n\r")
+  for _ in 0..12 {
+    var letters = ["a", "b", "c", "d", "e"]
+    chance.shuffle(edit letters)
+    start = ["n", "e", "e", "m"][chance.below(4)]
+    session.send_keys("{start}{letters[0]}{letters[1]}{" ".repeat(chance.below(2))}\r")
+    _ = render(edit session, edit app)
+    if app.mode is :drawing(refused) {
+      expect not moorings(refused.closure()).has(9)
+      app.mode = :browsing
+    }
+
+    for area in app.meeting.closures() { expect moorings(area).sum() > 0 }
+  }
 }

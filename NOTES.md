@@ -30,7 +30,8 @@
 - 0% and 100% mean none and all. Anything else within 1% of them shows as <1% or >99%. Other
   shares go to the nearest percent, and a half rounds up.
 - A new closure covers all year and all gear. One with no months or no gear closes nothing.
-- An edge can't be fixed if it leaves its closure with no water.
+- An edge can't be fixed if it leaves its closure with no water, or only with squares whose middles
+  are exactly on its edges.
 - Stranded groups are named in a banner on every screen, for each proposal that's on that screen. If
   the names need more than half of it, the banner turns a page every 4 seconds.
 - Undo goes back as far as the start of this run.

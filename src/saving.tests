@@ -136,3 +136,23 @@ test "a hangup after the last save doesn't look like a lost file" {
     expect on_disk() == [("Proposal 1", 1)]
   })
 }
+
+test "proposals whose file has been removed outlast a power cut a few seconds later" {
+  on_a_machine(() => {
+    press(start_table(), "nab\r")
+    main_host().edit_disk((edit disk) => _ = disk.files.swap_remove("cove.json"))
+    wait(3s)
+    power_loss()
+    expect on_disk() == [("Proposal 1", 1)]
+  })
+}
+
+test "a file that's been replaced is told of while there's still a screen to tell it on" {
+  on_a_machine(() => {
+    table = start_table()
+    press(table, "nab\r")
+    write_file("cove.json", proposals_file.encode([]))
+    wait(3s)
+    expect screen_of(table).contains("NOT SAVED: another program has changed the proposals file")
+  })
+}

@@ -156,3 +156,46 @@ test "a file that's been replaced is told of while there's still a screen to tel
     expect screen_of(table).contains("NOT SAVED: another program has changed the proposals file")
   })
 }
+
+type Mishap = change | file_removed | file_replaced | file_emptied | disk_full | disk_mended
+
+test "after any mishaps, the proposals are soon in the file, or else the screen says NOT SAVED" (
+  mishaps: [Mishap; 6],
+) {
+  set_time_limit(120s)
+  on_a_machine(() => {
+    table = start_table()
+    press(table, "nab\r")
+    var closures = 1, is_full = false
+    var theirs: Text? = none
+    for mishap in mishaps {
+      match mishap {
+        :change => {
+          press(table, "nac\r")
+          closures += 1
+        }
+        :file_removed => {
+          main_host().edit_disk((edit disk) => _ = disk.files.swap_remove("cove.json"))
+          theirs = none
+        }
+        :file_replaced | :file_emptied => {
+          contents = if mishap == :file_replaced { proposals_file.encode([]) } else { "" }
+          main_host().edit_disk((edit disk) => disk.files["cove.json"] = copy contents.bytes)
+          theirs = contents
+        }
+        :disk_full | :disk_mended => {
+          is_full = mishap == :disk_full
+          set_disk_fault(if is_full { :full } else { :ok }, optional: true)
+        }
+      }
+
+      wait(3s)
+      is_told = screen_of(table).contains("NOT SAVED")
+      if theirs is not none {
+        expect is_told and read_file("cove.json") == theirs
+      } else {
+        expect if is_told { is_full } else { on_disk() == [("Proposal 1", closures)] }
+      }
+    }
+  })
+}

@@ -40,5 +40,6 @@
   leaves the proposals file alone.
 - If a save fails, or finds that another program has changed the proposals file, the screen says NOT
   SAVED and the meeting goes on. What's still unsaved at the end is printed, and the exit code is 1.
-- A run that has saved anything looks at the file again as it ends. If the file is gone, it's saved
-  again. If another program has changed it, it's left alone, and the proposals count as unsaved.
+- A run that has saved anything looks at the file again every 2 seconds, and as it ends. If the file
+  is gone, it's saved again. If another program has changed it, it's left alone, and the proposals
+  count as unsaved.

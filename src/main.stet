@@ -23,10 +23,13 @@ Options is cli.Cli { map as "MAP", proposals as "PROPOSALS" }
 
 type Failure { message: Text }
 
-// `saved` is none after a save has failed, when the file could hold either version.
+// `saved` is none when the file can't be relied on, because a save has failed or has been lost.
 type State { app: App, file: Storage, saved: List<Proposal>? }
 
 const save_interval = 200ms
+
+// How often to look whether the file still holds what was saved.
+const look_interval = 2s
 
 // How long the program has to finish after a signal such as SIGTERM.
 const time_to_stop = 5s
@@ -58,8 +61,9 @@ fn State.save(edit self) {
   @saved = proposals
 }
 
-// The meeting goes on after a save fails, and the save is tried again.
+// The meeting goes on after a save fails or is lost, and the save is tried again.
 fn autosave(edit state: State) {
+  if ui.every("look", look_interval) and state.file.has_lost_a_save() { state.saved = none }
   if state.has_changes() and ui.every("save", save_interval) {
     state.app.save_problem = none
     state.save() catch e { state.app.save_problem = e.reason }
@@ -82,7 +86,7 @@ fn run_on_screen(edit state: State) -> ui.Ending {
   ending
 }
 
-// The file is looked at again here, since something may have happened to it after the last save.
+// The file is looked at again here, since something may have happened to it after the last look.
 fn save_or_print(edit state: State) {
   if not state.has_changes() and not state.file.has_lost_a_save() { return }
   state.save() catch e {

@@ -2,6 +2,7 @@
 import extra/term_ui as ui
 import ./app { App }
 import ./calendar
+import ./chart { Chart }
 import ./closure { Proposal }
 import ./impact { Cover, Loss }
 import ./meeting { Meeting }
@@ -13,11 +14,20 @@ pub fn render(edit session: ui.Session, edit app: App) -> Text {
   session.render((edit provider) => with ui.View = edit provider { view.show(edit app) }).text()
 }
 
-// Returns the text on the screen after these keys are typed, at a meeting about the lagoon.
-pub fn lagoon_screen(proposals: [Proposal], keys: Str, size: (Int, Int) = (80, 24)) -> Text {
-  var app = App { meeting: Meeting.new(lagoon(), proposals) }, session = ui.Session.new(size)
+// Returns the text on the screen after these keys are typed.
+pub fn screen_on(
+  chart: Chart,
+  proposals: [Proposal],
+  keys: Str,
+  size: (Int, Int) = (80, 24),
+) -> Text {
+  var app = App { meeting: Meeting.new(chart, proposals) }, session = ui.Session.new(size)
   session.send_keys(keys, uses_alt: false)
   render(edit session, edit app)
+}
+
+pub fn lagoon_screen(proposals: [Proposal], keys: Str, size: (Int, Int) = (80, 24)) -> Text {
+  screen_on(lagoon(), proposals, keys, size)
 }
 
 // Returns what a row has in `count` columns, from `first` on.

@@ -1,8 +1,10 @@
 // What the meeting can still read when names are long, or there's too much for the screen.
-import ./chart { Chart }
+import random
+import ./chart { Chart, Group }
 import ./closure { Proposal }
+import ./impact { Loss }
 import ./samples { lagoon, plans }
-import ./screens { lagoon_screen, screen_on }
+import ./screens { cells, lagoon_screen, screen_on, unwrapped }
 
 test "groups whose names begin alike are told apart beside the map" {
   var chart = lagoon()
@@ -22,4 +24,52 @@ test "proposals whose names begin alike are told apart in the comparison" {
 test "a map's long title doesn't hide which proposal is shown" {
   title = "The lagoon and the outer islands, as the fishers' cooperative surveyed them in May"
   expect screen_on(Chart { ..lagoon(), title }, plans(), "").contains("Elders (1 of 7)")
+}
+
+// From one to five words, of which the last is the one that tells it from other names.
+fn random_name(last_word: Str, edit chance: random.Rng) -> Text {
+  List.filled_by(chance.below(5), _ => "a".repeat(1 + chance.below(9)) + " ").join("") + last_word
+}
+
+// The lagoon, with a random title and this many groups, which take turns at its groups' grounds.
+fn village(groups: Size, edit chance: random.Rng) -> Chart {
+  chart = lagoon()
+  Chart {
+    ..chart,
+    title: random_name("bay ", edit chance).repeat(chance.below(5)) + "Lagoon",
+    groups: List.filled_by(groups, at => Group {
+      name: random_name("Crew{at.zero_pad(2)}", edit chance),
+      grounds: chart.groups[at % 4].grounds,
+    }),
+  }
+}
+
+// Returns the words to the right of the map, on a screen of 80 to 102 columns, without the bars.
+fn beside_the_map(screen: Str, columns: Size) -> Text {
+  text = screen.lines().map(line => cells(line, columns - 34, 34)).join(" ")
+  unwrapped(text.replace("█", "").replace("·", ""))
+}
+
+fn with_share(loss: Loss) -> Text { "{loss.group} {loss.percent()} " }
+
+test "each bar has its group's whole name, and each screen its proposals' names" (seed: u64) {
+  var chance = random.new(seed), proposals = plans()[..3].map(proposal => proposal)
+  for edit proposal in proposals { proposal.name = random_name(proposal.name, edit chance) }
+  chart = village(4, edit chance)
+  columns = 80 + chance.below(23)
+  table = screen_on(chart, proposals, "", (columns, 40))
+  for loss in impact.assess(chart, proposals[0].closures).losses {
+    expect beside_the_map(table, columns).contains(with_share(loss))
+  }
+
+  expect table.contains(" · {proposals[0].name} (1 of 3)")
+
+  comparison = screen_on(chart, proposals, "c", (80, 60)).cut_text("(1 of 3)").1 else ""
+  for at, proposal in proposals {
+    headings = comparison.cut_text("Habitat").0.lines().map(line => cells(line, 16 + at * 21, 19))
+    expect unwrapped(headings.join(" ")) == proposal.name
+  }
+
+  labels = unwrapped(comparison.lines().map(line => cells(line, 0, 14)).join(" "))
+  expect labels.contains(chart.groups.map(group => group.name).join(" "))
 }

@@ -34,6 +34,8 @@
   are exactly on its edges.
 - Stranded groups are named in a banner on every screen, for each proposal that's on that screen. If
   the names need more than half of it, the banner turns a page every 4 seconds.
+- A group's name is never cut: if it doesn't fit beside its bar, it goes above it. A proposal's name
+  is cut only if it needs more than the title's row, or than five rows of the comparison.
 - Undo goes back as far as the start of this run.
 - Proposals refer to landmarks and gear by name, so they follow a landmark that's moved on the map,
   and don't cover gear that's added to it. If a name is gone, the program refuses to start, and

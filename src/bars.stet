@@ -24,9 +24,15 @@ pub fn show(effects: Impact, columns: Size) {
 
 fn heading(title: Str) { ui.label(title, style: Style { bold: true }) }
 
+// A name that doesn't fit beside its bar goes above it, since two that were cut could look the
+// same.
 fn labeled(name: Str, name_columns: Size, take runs: List<Run>) {
-  shown = tui.truncate(name, max(name_columns - 1, 0))
-  runs.insert(0, Run { text: shown + " ".repeat(max(name_columns - tui.display_width(shown), 0)) })
+  spare = name_columns - tui.display_width(name)
+  if spare <= 0 { ui.text(name) }
+  runs.insert(0, Run {
+    text: if spare > 0 { name + " ".repeat(spare) } else { " ".repeat(name_columns) },
+  })
+
   ui.styled_text(runs, wraps: false)
 }
 

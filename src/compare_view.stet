@@ -8,6 +8,10 @@ import ./words
 const label_columns = 14
 const min_proposal_columns = 19
 const gap = 2
+
+// The names don't scroll, so they have to leave room for the rest.
+const max_name_rows = 5
+
 const heading_style = Style { bold: true }
 
 // Returns the range of proposals that fits on the screen and includes the current one.
@@ -31,7 +35,9 @@ pub fn show(meeting: Meeting, columns: Size) {
   // One column is left for the scroll bar.
   width = max((columns - label_columns - 1) / entries.size - gap, 0)
   line("", entries.size, width, at => {
-    ui.label(entries[at].proposal.name, style: Style { ..heading_style, reverse: at == selected })
+    ui.column(height: :at_most(max_name_rows), () => {
+      ui.text(entries[at].proposal.name, style: Style { ..heading_style, reverse: at == selected })
+    })
   })
 
   ui.scroll("comparison", () => {

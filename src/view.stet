@@ -13,7 +13,7 @@ pub fn show(edit app: App) {
   ui.with_size((columns, rows) => {
     banner.show(stranded(app, columns), columns, rows)
     ui.column(height: :fill, () => {
-      ui.label(title(app), style: Style { reverse: true, bold: true })
+      ui.label(title(app, columns), style: Style { reverse: true, bold: true })
       match app.mode {
         :browsing | :drawing(_) | :setting_terms(_) | :renaming(_) => table_view.show(app, columns)
         :comparing => compare_view.show(app.meeting, columns)
@@ -56,9 +56,13 @@ fn name_input(edit app: App) {
   })
 }
 
-fn title(app: App) -> Text {
-  place = "{app.meeting.position() + 1} of {app.meeting.entries().size}"
-  " {app.meeting.chart.title} · {app.shown().proposal.name} ({place})"
+// If there isn't room for it all, the map's title is cut first, and then the proposal's name.
+fn title(app: App, columns: Size) -> Text {
+  place = "({app.meeting.position() + 1} of {app.meeting.entries().size})"
+  room = max(columns - tui.display_width("  ·  {place}"), 0)
+  name = tui.truncate(app.shown().proposal.name, room)
+  map_title = tui.truncate(app.meeting.chart.title, max(room - tui.display_width(name), 0))
+  " {map_title} · {name} {place}"
 }
 
 fn footer(app: App, columns: Size) {

@@ -73,3 +73,13 @@ test "each bar has its group's whole name, and each screen its proposals' names"
   labels = unwrapped(comparison.lines().map(line => cells(line, 0, 14)).join(" "))
   expect labels.contains(chart.groups.map(group => group.name).join(" "))
 }
+
+test "with more groups than rows, the screen says so, and still says who gives up the most" {
+  var chart = lagoon()
+  for number in 0..8 {
+    chart.groups.push(Group { ..chart.groups[1], name: "Crew{number}" })
+  }
+
+  shown = beside_the_map(screen_on(chart, plans(), ""), 80)
+  expect shown.contains("Crew3 39% and 4 more in the comparison Divers would give up the most.")
+}

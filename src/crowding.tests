@@ -5,6 +5,7 @@ import ./closure { Proposal }
 import ./impact { Loss }
 import ./samples { lagoon, plans }
 import ./screens { cells, lagoon_screen, screen_on, unwrapped }
+import ./words
 
 test "groups whose names begin alike are told apart beside the map" {
   var chart = lagoon()
@@ -82,4 +83,30 @@ test "with more groups than rows, the screen says so, and still says who gives u
 
   shown = beside_the_map(screen_on(chart, plans(), ""), 80)
   expect shown.contains("Crew3 39% and 4 more in the comparison Divers would give up the most.")
+}
+
+test "every group has its bar or is counted, and the worst hit come first and are told" (
+  seed: u64,
+) {
+  var chance = random.new(seed)
+  chart = village(1 + chance.below(16), edit chance)
+  proposal = plans()[chance.below(7)]
+  columns = 80 + chance.below(23)
+  screen = screen_on(chart, [proposal], ["", "m", "t"][seed % 3], (columns, 30 + chance.below(30)))
+  var rest = beside_the_map(screen, columns).cut_text("catch displaced ").1 else ""
+  effects = impact.assess(chart, proposal.closures)
+  var left_out = chart.groups.size
+  for loss in effects.ranked_losses() {
+    rest = rest.strip_prefix(with_share(loss)) else break
+    left_out -= 1
+  }
+
+  expect left_out < chart.groups.size
+  if left_out > 0 {
+    rest = rest.strip_prefix("and {left_out} more in the comparison ") else panic("{rest}")
+  }
+
+  tied = effects.hardest_hit().size
+  expect rest.starts_with(words.verdict(effects))
+    or (tied > 1 and rest.starts_with("{tied} groups tie for giving up the most."))
 }

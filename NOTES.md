@@ -36,6 +36,9 @@
   the names need more than half of it, the banner turns a page every 4 seconds.
 - A group's name is never cut: if it doesn't fit beside its bar, it goes above it. A proposal's name
   is cut only if it needs more than the title's row, or than five rows of the comparison.
+- If the groups' bars don't all fit beside the map, those that lose least are left out and counted,
+  and a long list of groups that tie for giving up the most is counted too. The comparison and the
+  words have them all.
 - Undo goes back as far as the start of this run.
 - Proposals refer to landmarks and gear by name, so they follow a landmark that's moved on the map,
   and don't cover gear that's added to it. If a name is gone, the program refuses to start, and

@@ -1,10 +1,14 @@
 // What the meeting can still read when names are long, or there's too much for the screen.
 import random
+import extra/term_ui as ui
+import ./app { App }
 import ./chart { Chart, Group }
 import ./closure { Proposal }
 import ./impact { Loss }
+import ./meeting { Meeting }
 import ./samples { lagoon, plans }
-import ./screens { cells, lagoon_screen, screen_on, unwrapped }
+import ./screens { cells, lagoon_screen, render, screen_on, unwrapped }
+import ./sight { Landmark, Square }
 import ./words
 
 test "groups whose names begin alike are told apart beside the map" {
@@ -109,4 +113,27 @@ test "every group has its bar or is counted, and the worst hit come first and ar
   tied = effects.hardest_hit().size
   expect rest.starts_with(words.verdict(effects))
     or (tied > 1 and rest.starts_with("{tied} groups tie for giving up the most."))
+}
+
+// Adds landmarks north of the map, with digits and capitals for their letters.
+fn with_landmarks(take chart: Chart, count: Size) -> Chart {
+  for column, key in "0123456789FGHIJKLMNOPQRSTUVWXYZ".char_list().first_items(count) {
+    name = "the tall coconut palm at hamlet {column}"
+    chart.landmarks.push(Landmark { key, name, square: Square { column, row: -1 } })
+  }
+
+  chart
+}
+
+fn unsaved_screen(chart: Chart, keys: Str, size: (Int, Int)) -> Text {
+  var app = App { meeting: Meeting.new(chart, plans()), save_problem: "the disk is full" }
+  var session = ui.Session.new(size)
+  session.send_keys(keys, uses_alt: false)
+  render(edit session, edit app)
+}
+
+test "a long banner and many landmarks don't push NOT SAVED off the screen" {
+  var chance = random.new(1)
+  chart = with_landmarks(village(32, edit chance), 21)
+  expect unsaved_screen(chart, "m", (80, 24)).contains("NOT SAVED: the disk is full")
 }

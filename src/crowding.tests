@@ -137,3 +137,22 @@ test "a long banner and many landmarks don't push NOT SAVED off the screen" {
   chart = with_landmarks(village(32, edit chance), 21)
   expect unsaved_screen(chart, "m", (80, 24)).contains("NOT SAVED: the disk is full")
 }
+
+test "however full the screen is, it has NOT SAVED, what a key did, and the hints" (seed: u64) {
+  var chance = random.new(seed)
+  chart = with_landmarks(village(1 + chance.below(24), edit chance), chance.below(32))
+  size = (60 + chance.below(60), 16 + chance.below(16))
+  for (keys, told) in [
+    ("x", "The closure is removed."),
+    ("X", "Elders is removed."),
+    ("n~", "No landmark is marked ~."),
+    ("t", "Enter done"),
+    ("rQuiet\r", "New name: Quiet"),
+    ("c", "Enter back to the map"),
+    ("w", "Enter back to the map"),
+    ("?", "Enter back to the map"),
+  ] {
+    screen = unsaved_screen(chart, keys, size)
+    expect screen.contains("NOT SAVED: the disk is full") and screen.contains(told)
+  }
+}

@@ -14,19 +14,24 @@ pub fn show(edit app: App) {
     banner.show(stranded(app, columns), columns, rows)
     ui.column(height: :fill, () => {
       ui.label(title(app, columns), style: Style { reverse: true, bold: true })
-      match app.mode {
-        :browsing | :drawing(_) | :setting_terms(_) | :renaming(_) => table_view.show(app, columns)
-        :comparing => compare_view.show(app.meeting, columns)
-        :reading_aloud => pages.read_aloud(app.meeting.chart, app.meeting.current())
-        :showing_help => pages.help()
-      }
 
+      // Unlike a column, this never grows to fit its content, so the footer keeps its rows.
+      ui.with_size((_, _) => body(app, columns))
       if app.mode is :renaming(_) { name_input(edit app) }
       footer(app, columns)
     })
   })
 
   keys.listen(edit app)
+}
+
+fn body(app: App, columns: Size) {
+  match app.mode {
+    :browsing | :drawing(_) | :setting_terms(_) | :renaming(_) => table_view.show(app, columns)
+    :comparing => compare_view.show(app.meeting, columns)
+    :reading_aloud => pages.read_aloud(app.meeting.chart, app.meeting.current())
+    :showing_help => pages.help()
+  }
 }
 
 // Covers every proposal that's on the screen.

@@ -82,6 +82,21 @@ test "proposals are saved if the keyboard goes away" {
   expect main() == 130 and saved() == [("Proposal 1", 1)]
 }
 
+test "proposals are saved if the terminal can no longer be drawn on or put back" {
+  run_as_written()
+  Stdin.after(2s, "nab\rq")
+  _ = tasks.all(
+    () => { expect main() == 0 },
+    () => {
+      _ = tasks.sleep(1s)
+      Terminal.attached = false
+      Stdout.lost = true
+    },
+  )
+  expect Stdout.flush returned :failed(_)
+  expect saved() == [("Proposal 1", 1)]
+}
+
 test "only looking saves nothing" {
   run_as_written()
   Stdin.after(1s, "gsc")

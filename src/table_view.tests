@@ -65,3 +65,12 @@ test "the map shows every closure that's in season, and the chosen group's groun
 }
 
 test "the map follows an edge before it's fixed" { expect map_row("sssm ", 2) == `░** •""//░` }
+
+test "all of the selected closure's edges are on the map, and the selected one stands out" {
+  // Its first edge runs down the map through A and B, and its second across it through C and D.
+  for (keys, down, across) in [("\t", "•", "·"), ("\t\x1b[B", "·", "•")] {
+    rows = lagoon_screen(plans(), keys).lines()
+    expect screens.cells(rows[5], 18, 1) == down
+    expect screens.cells(rows[9], 0, 18) == across.repeat(18)
+  }
+}

@@ -24,6 +24,8 @@ fn page(meeting: Meeting, columns: Size) -> (Size, Size) {
 }
 
 pub fn visible(meeting: Meeting, columns: Size) -> List<Frozen<Assessed>> {
+  claim any entry in result { identical(entry, meeting.current()) }
+
   (first, end) = page(meeting, columns)
   meeting.entries()[first..end]
 }

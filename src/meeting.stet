@@ -74,6 +74,16 @@ pub fn Meeting.set_closures(edit self, take closures: List<Closure>) {
 // Returns false if the name is blank or is another proposal's.
 pub fn Meeting.rename(edit self, typed: Str) -> Bool {
   claim only_revises_current(old self, self) and @closures() == (old self).closures()
+  claim if result {
+    @current().proposal.name == unicode.trim(typed)
+  } else {
+    identical(self, old self)
+  }
+
+  // A name is refused only if it's blank or another proposal has it.
+  claim result or unicode.trim(typed).is_empty() or any at, entry in @now.entries {
+    at != @now.at and entry.proposal.name == unicode.trim(typed)
+  }
 
   name = unicode.trim(typed)
   if name == @current().proposal.name { return true }

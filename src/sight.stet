@@ -94,6 +94,9 @@ pub fn Edge.closed_side(self) -> Compass {
     }
   }
 
+  // It's within 23 degrees of heading straight in, so a line that runs north has no "north" side.
+  claim is_nearly_straight_in(self, result)
+
   east = @from.square.row - @to.square.row
   south = @to.square.column - @from.square.column
 
@@ -111,4 +114,13 @@ pub fn Edge.closed_side(self) -> Compass {
   }
 
   if east > 0 { :north_east } else { :north_west }
+}
+
+// 0.85 is the square of the cosine of 22.8 degrees.
+spec fn is_nearly_straight_in(edge: Edge, heading: Compass) -> Bool {
+  across = edge.to.square.column - edge.from.square.column
+  down = edge.to.square.row - edge.from.square.row
+  inward = across * heading.rows - down * heading.columns
+  step = heading.columns * heading.columns + heading.rows * heading.rows
+  inward * inward * 100 >= 85 * step * (across * across + down * down)
 }

@@ -45,3 +45,21 @@ test "the map can be drawn at any size" {
   draw(edit frame, cove(), Layers { months: Month.all, pointer: Square { column: 5, row: 3 } })
   expect frame.text().contains("+") == (frame.columns > 0 and frame.rows > 0)
 }
+
+// Draws the cove with two rows of squares in each row of characters, as a small screen would.
+fn small_picture(chart: Chart, layers: Layers) -> Text {
+  var frame = Frame.new((6, 2))
+  draw(edit frame, chart, layers)
+  frame.text()
+}
+
+test "a ground that's one square high is drawn on a small screen" {
+  channel = Ground.new(Set.of([Square { column: 1, row: 2 }]), "nets", [:may], 10)
+  expect small_picture(cove(), Layers { months: Month.all, grounds: [channel] }).contains("o")
+}
+
+test "a landmark isn't hidden by its neighbor on a small screen" {
+  var chart = cove()
+  chart.landmarks[1].square = Square { column: 2, row: 1 }
+  expect small_picture(chart, Layers { months: Month.all }).contains("A")
+}

@@ -1,4 +1,4 @@
-import ./samples { area, cove }
+import ./samples { area, area_on, cove, lagoon }
 
 // Draws the cove with two characters for each square.
 fn picture(layers: Layers) -> List<Text> {
@@ -62,4 +62,29 @@ test "a landmark isn't hidden by its neighbor on a small screen" {
   var chart = cove()
   chart.landmarks[1].square = Square { column: 2, row: 1 }
   expect small_picture(chart, Layers { months: Month.all }).contains("A")
+}
+
+type Extent = Int where 5 <= it <= 45
+
+test "at any scale, every landmark is drawn, and any square of a ground" (
+  columns: Extent,
+  rows: u8,
+) {
+  chart = lagoon()
+  var frame = Frame.new((columns, 1 + rows % 15))
+  draw(edit frame, chart, Layers { months: Month.all })
+  for landmark in chart.landmarks { expect frame.text().count("{landmark.key}") == 1 }
+
+  west = area_on(chart, "AB", [:may], ["nets"])
+  for square in chart.sea() {
+    grounds = [Ground.new(Set.of([square]), "nets", [:may], 10)]
+    var bare = Frame.new((frame.columns, frame.rows))
+    draw(
+      edit bare,
+      Chart { ..chart, landmarks: [] },
+      Layers { months: [:may], grounds, closures: [west] },
+    )
+    expect (bare.text().contains("x"), bare.text().contains("o"))
+      == (square.column <= 4, square.column > 4)
+  }
 }

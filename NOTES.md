@@ -39,6 +39,8 @@
 - If the groups' bars don't all fit beside the map, those that lose least are left out and counted,
   and a long list of groups that tie for giving up the most is counted too. The comparison and the
   words have them all.
+- Where a character of the map spans several squares, it shows a ground if any of them is in it, and
+  as lost if any of those is. Landmarks that would share a character are drawn side by side.
 - Undo goes back as far as the start of this run.
 - Proposals refer to landmarks and gear by name, so they follow a landmark that's moved on the map,
   and don't cover gear that's added to it. If a name is gone, the program refuses to start, and

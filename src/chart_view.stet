@@ -4,7 +4,7 @@ import ./calendar { Month }
 import ./chart { Chart, Ground, Terrain }
 import ./closure { Closure }
 import ./impact
-import ./sight { Edge, Square }
+import ./sight { Edge, Landmark, Square }
 
 // What's drawn over the terrain. Only closures and grounds that apply in one of `months` are shown.
 pub data Layers {
@@ -101,34 +101,62 @@ pub fn draw(edit frame: Frame, chart: Chart, layers: Layers) {
   projection = Projection.fit(chart, frame)
   grounds = layers.grounds.map(ground => (ground, Set.of(ground.squares)))
   in_season = layers.closures.filter(area => layers.months.any(month => area.months.has(month)))
+  ground_marks = marks_of_grounds(projection, layers)
   for row in 0..frame.rows {
     for column in 0..frame.columns {
       square = projection.square(column, row)
-      terrain = chart.terrain_at(square) else continue
-      var drawn = terrain_cell(terrain)
-      if terrain != :land and impact.is_protected(square, in_season) {
-        drawn = closed(drawn, terrain == :water or (column + row) % 2 == 0)
-      }
-
-      fished = grounds.filter_map(((ground, squares)) => {
+      var fished = grounds.filter_map(((ground, squares)) => {
         if squares.has(square) { is_lost(square, ground, layers) } else { none }
       })
 
-      if not fished.is_empty() { drawn = ground_cell(fished.has(true)) }
+      if ground_marks.get((column, row)) is some(has_loss) { fished.push(has_loss) }
+
+      var drawn = ground_cell(fished.has(true))
+      if fished.is_empty() {
+        terrain = chart.terrain_at(square) else continue
+        drawn = terrain_cell(terrain)
+        if terrain != :land and impact.is_protected(square, in_season) {
+          drawn = closed(drawn, terrain == :water or (column + row) % 2 == 0)
+        }
+      }
 
       drawn = with_lines(drawn, layers, edge => projection.is_on_line(edge, column, row))
       frame.put(column, row, "{drawn.glyph}", drawn.style)
     }
   }
 
-  for landmark in chart.landmarks {
-    (column, row) = projection.position(landmark.square)
-    frame.put(column, row, "{landmark.key}", landmark_style)
-  }
-
+  draw_landmarks(edit frame, chart.landmarks, projection)
   if layers.pointer is some(square) {
     (column, row) = projection.position(square)
     frame.put(column, row, "+", Style { ..landmark_style, reverse: true })
+  }
+}
+
+// On a small screen a character spans several squares, and a narrow ground could miss the middle
+// one. So this finds each character that has any square of a ground, and whether any of those is
+// lost.
+fn marks_of_grounds(projection: Projection, layers: Layers) -> Map<(Int, Int), Bool> {
+  var marks = Map<(Int, Int), Bool>()
+  for ground in layers.grounds {
+    for square in ground.squares {
+      lost = is_lost(square, ground, layers) else continue
+      edit has_loss = marks.get_or_insert(projection.position(square), false)
+      has_loss = has_loss or lost
+    }
+  }
+
+  marks
+}
+
+// A landmark whose character is taken goes in the nearest free one of its row, if there is one.
+fn draw_landmarks(edit frame: Frame, landmarks: [Landmark], projection: Projection) {
+  var taken = Set<(Int, Int)>()
+  for landmark in landmarks {
+    (wanted, row) = projection.position(landmark.square)
+    free = List.filled_by(frame.columns, at => at).filter(at => not taken.has((at, row)))
+    column = free.min_by(at => (at - wanted).abs()) else wanted
+    _ = taken.add((column, row))
+    frame.put(column, row, "{landmark.key}", landmark_style)
   }
 }
 

@@ -7,6 +7,15 @@
   any closure at all, and the part of that which is closed all year to all gear.
 - **Which landmarks can be seen from where?** The map doesn't say. Every landmark on it is taken to
   be visible from any boat, so list only those that are.
+- **Should the facilitator be told when a corrected map changes a saved proposal?** She isn't. If a
+  landmark is moved, its edges move, and a closure can even be left with no water. If gear is added,
+  a closure that covered "all gear" no longer does. The bars and the words show the new state. To
+  tell her, the proposals file would have to record the landmarks' places and the map's gear.
+- **Should a run that has only looked put back a proposals file that's removed?** We say no, since
+  it has made nothing and somebody may have moved the file on purpose. The first change saves it all.
+- **Should a proposals file that's been edited by hand be held to the keys' rules?** It isn't. Blank
+  or repeated names load, and so does a closure that has only the squares on its edges, which are
+  counted. Refusing them would stop the meeting from starting.
 
 ## Rules that must always hold
 1. Where closures overlap, no reef or seagrass is counted twice.

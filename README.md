@@ -74,7 +74,7 @@ The proofs start from the map once it has been read. Reading it is only tested.
 - The banner's text has every stranded group's name, for the proposal that's shown or for each one
   on the comparison's page.
 - A sight line passes through both of its landmarks, and the point of the compass that's chosen for
-  it leads into its closed side.
+  it leads into its closed side, within 23 degrees of straight in.
 - A closure's description has a line for each edge, with both landmarks and that point of the
   compass. If the closure is in force, it names each kind of gear that's banned, or says "all gear"
   when all are.
@@ -87,6 +87,8 @@ directions are worded, is only tested.
 - The figures that are kept with a proposal are always its own, even after an undo.
 - Changing a proposal's closures or its name leaves every other proposal alone, and so does adding
   or removing one. Every change can be undone, which restores exactly what was there.
+- A new name is refused only if it's blank or another proposal's, and is otherwise kept as it was
+  typed, without the spaces around it.
 - Ticking a box changes that month or that kind of gear, and nothing else.
 
 Which of those changes a key makes is only tested, as are the figures for an edge that isn't fixed
@@ -94,13 +96,14 @@ yet.
 
 ## What's only tested
 - **The screen.** No proof reaches it. Tests read the bars, the banner and the words back off it,
-  beside the map and on each page of the comparison, for set and for random proposals.
+  beside the map and on each page of the comparison, for set and for random proposals. They also
+  try long names, and more groups and landmarks than there's room for.
 - **That the words mean what the bars count.** A listener, who has only the map and the text on the
   screen, has to redraw the same closures and get the same figures. It's also tried on every set of
   months, and on every choice of gear and every sight line of a sample map.
 - **Saving,** with a failing disk, a power cut, two programs on one file, and a file that's removed
   or replaced.
-- Snapping, and drawing the map.
+- Snapping, refusing an edge that leaves no water, and drawing the map at any scale.
 
 ## What's checked at run time
 Overflow and indexes that aren't proved safe are checked as the program runs. So, where they aren't

@@ -12,7 +12,7 @@
   a closure that covered "all gear" no longer does. The bars and the words show the new state. To
   tell her, the proposals file would have to record the landmarks' places and the map's gear.
 - **Should a run that has only looked put back a proposals file that's removed?** We say no, since
-  it has made nothing and somebody may have moved the file on purpose. The first change saves it all.
+  it has made nothing and somebody may have moved the file on purpose. Any change saves it all.
 - **Should a proposals file that's been edited by hand be held to the keys' rules?** It isn't. Blank
   or repeated names load, and so does a closure that has only the squares on its edges, which are
   counted. Refusing them would stop the meeting from starting.

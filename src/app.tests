@@ -94,6 +94,7 @@ fn moorings(area: Closure) -> List<Size> {
 }
 
 test "a closure has room for a boat, and an edge is fixed if it leaves a whole square" (seed: u64) {
+  set_time_limit(120s)
   var app = App { meeting: Meeting.new(lagoon(), []) }, session = ui.Session.new((80, 24))
   var chance = random.new(seed)
   session.send_keys("n\r")

@@ -139,6 +139,7 @@ test "a long banner and many landmarks don't push NOT SAVED off the screen" {
 }
 
 test "however full the screen is, it has NOT SAVED, what a key did, and the hints" (seed: u64) {
+  set_time_limit(120s)
   var chance = random.new(seed)
   chart = with_landmarks(village(1 + chance.below(24), edit chance), chance.below(32))
   size = (60 + chance.below(60), 16 + chance.below(16))

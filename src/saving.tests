@@ -1,9 +1,8 @@
 // These tests run main as a process, on a simulated machine whose disk and power can fail.
-import extra/tui
 import server/scenarios {
-  HostProcess, becomes_true, main_host, power_loss, read_file, set_disk_fault, start_command, wait,
-  write_file,
+  HostProcess, main_host, power_loss, read_file, set_disk_fault, wait, write_file,
 }
+import ./machine { press, quit, screen_of }
 import ./main
 import ./proposals_file
 import ./samples { cove_text }
@@ -14,28 +13,7 @@ fn on_a_machine(scene: fn()) {
   scenarios.run(main.main, autostart: false, files: [("cove.map", cove_text)], scene)
 }
 
-fn start_table() -> HostProcess {
-  table = start_command("cove.map cove.json", has_terminal: true)
-  expect becomes_true(1s, () => screen_of(table).contains("Cove"))
-  table
-}
-
-fn screen_of(table: HostProcess) -> Text {
-  var pane = tui.Pane.new(80, 24, 0)
-  _ = pane.push(table.terminal_output().bytes)
-  pane.frame(0).text()
-}
-
-// Types the keys, and allows half a second for a save.
-fn press(table: HostProcess, keys: Str) {
-  table.type_text(keys)
-  wait(500ms)
-}
-
-fn quit(table: HostProcess) -> Int? {
-  table.type_text("q")
-  table.wait_for_exit(5s)
-}
+fn start_table() -> HostProcess { machine.start_on("cove.map cove.json", "Cove") }
 
 // Returns each proposal's name and its number of closures.
 fn outline(contents: Str) -> List<(Text, Size)> {

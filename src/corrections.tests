@@ -1,0 +1,64 @@
+// These tests hold one meeting after another, and correct the map in between.
+import server/scenarios { HostProcess, read_file, write_file }
+import ./machine { press, quit, screen_of }
+import ./main
+import ./screens { unwrapped }
+
+with scenarios
+
+const practice_map: [u8] = embed "../maps/kelapa-bay.map"
+
+fn on_the_practice_map(scene: fn()) {
+  scenarios.run(main.main, autostart: false, files: [("bay.map", practice_map)], scene)
+}
+
+fn start_table() -> HostProcess { machine.start_on("bay.map bay.json", "Kelapa Bay") }
+
+fn hold_meeting(keys: Str) {
+  table = start_table()
+  press(table, keys)
+  expect quit(table) == 0
+}
+
+fn correct_map(wrong: Str, right: Str) {
+  text = read_file("bay.map") else panic("there's no map")
+  expect text.count(wrong) == 1
+  write_file("bay.map", text.replace(wrong, right))
+}
+
+// Adds a kind of gear, and a group that uses only that, on the west flats.
+fn add_gear(gear: Str, group: Str) {
+  correct_map("\ngear: ", "\ngear: {gear}, ")
+  correct_map(
+    "group: Gleaners",
+    "group: {group}\nfishes: w; {gear}; all year; 100\ngroup: Gleaners",
+  )
+}
+
+// Goes on to the map, and returns the screen that has the proposal in words.
+fn words_of(table: HostProcess) -> Text {
+  press(table, "\rw")
+  unwrapped(screen_of(table))
+}
+
+test "a closure of all gear covers gear that's added to the map" {
+  on_the_practice_map(() => {
+    hold_meeting("ndf\r")
+    add_gear("lamps", "Lamp fishers")
+    spoken = words_of(start_table())
+    expect spoken.contains("It is closed to all gear all year.")
+    expect spoken.contains("of the seagrass is under a closure, and 91% is closed all year to all")
+    expect spoken.contains("Lamp fishers would give up 100% of their catch, or about 1,200 kg")
+    expect spoken.starts_with("NO GROUNDS LEFT: Lamp fishers (all year), Gleaners (Nov-Mar)")
+  })
+}
+
+test "a closure of some gear keeps just that" {
+  on_the_practice_map(() => {
+    hold_meeting("ndf\rt\t\x1b[D \r")
+    add_gear("lamps", "Lamp fishers")
+    spoken = words_of(start_table())
+    expect spoken.contains("It is closed to nets, hand lines, traps and spears all year.")
+    expect spoken.contains("Lamp fishers would give up nothing.")
+  })
+}

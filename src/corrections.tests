@@ -1,7 +1,9 @@
 // These tests hold one meeting after another, and correct the map in between.
 import server/scenarios { HostProcess, read_file, write_file }
+import ./listener
 import ./machine { press, quit, screen_of }
 import ./main
+import ./map_file
 import ./screens { unwrapped }
 
 with scenarios
@@ -20,10 +22,11 @@ fn hold_meeting(keys: Str) {
   expect quit(table) == 0
 }
 
+fn map_text() -> Text { read_file("bay.map") else panic("there's no map") }
+
 fn correct_map(wrong: Str, right: Str) {
-  text = read_file("bay.map") else panic("there's no map")
-  expect text.count(wrong) == 1
-  write_file("bay.map", text.replace(wrong, right))
+  expect map_text().count(wrong) == 1
+  write_file("bay.map", map_text().replace(wrong, right))
 }
 
 // Adds a kind of gear, and a group that uses only that, on the west flats.
@@ -35,10 +38,15 @@ fn add_gear(gear: Str, group: Str) {
   )
 }
 
+// Joins the screen's rows, without the scroll bar.
+fn text_on(table: HostProcess) -> Text {
+  unwrapped(screen_of(table).replace("┃", "").replace("│", ""))
+}
+
 // Goes on to the map, and returns the screen that has the proposal in words.
 fn words_of(table: HostProcess) -> Text {
   press(table, "\rw")
-  unwrapped(screen_of(table))
+  text_on(table)
 }
 
 test "a closure of all gear covers gear that's added to the map" {
@@ -60,5 +68,41 @@ test "a closure of some gear keeps just that" {
     spoken = words_of(start_table())
     expect spoken.contains("It is closed to nets, hand lines, traps and spears all year.")
     expect spoken.contains("Lamp fishers would give up nothing.")
+  })
+}
+
+type GearStep = gear_added | all_closed | all_but_one_closed
+
+test "whatever is added and saved later, a closure covers the gear that was read out" (
+  steps: [GearStep; 5],
+) {
+  set_time_limit(120s)
+  on_the_practice_map(() => {
+    hold_meeting("ndf\r")
+
+    // For each proposal, the gear that was named, or none for "all gear".
+    var promises: List<List<Text>?> = [none]
+    for number, step in steps {
+      match step {
+        :gear_added => add_gear("gear{number}", "Crew{number}")
+        :all_closed => {
+          hold_meeting("\rpndf\r")
+          promises.push(none)
+        }
+        :all_but_one_closed => {
+          hold_meeting("\rpndf\rt\t \r")
+          promises.push(copy map_file.parse(map_text()).gear[1..])
+        }
+      }
+
+      chart = map_file.parse(map_text())
+      table = start_table()
+      for promise in promises {
+        expect listener.closures(chart, words_of(table))[0].gear == (promise else chart.gear)
+        press(table, "\x1b[C")
+      }
+
+      expect quit(table) == 0
+    }
   })
 }

@@ -24,6 +24,7 @@
 4. A group that's left with no grounds in some month is always named, with the months.
 5. The words that are read aloud describe the same water, months and gear that the bars count.
 6. The meeting's proposals are never lost or changed without the facilitator being told.
+7. A closure that was read out as closed to all gear stays closed to all gear until she changes it.
 
 ## Other rules that a user would notice
 - A square is in a closure if its middle is. One whose middle is exactly on a sight line is closed.
@@ -51,9 +52,10 @@
 - Where a character of the map spans several squares, it shows a ground if any of them is in it, and
   as lost if any of those is. Landmarks that would share a character are drawn side by side.
 - Undo goes back as far as the start of this run.
-- Proposals refer to landmarks and gear by name, so they follow a landmark that's moved on the map,
-  and don't cover gear that's added to it. If a name is gone, the program refuses to start, and
-  leaves the proposals file alone.
+- Proposals refer to landmarks and gear by name, so they follow a landmark that's moved on the map.
+  If a name that they use is gone, the program refuses to start, and leaves the proposals file alone.
+- A closure that covered all of the map's gear at the last save covers gear that's added later too.
+  One that covered only some gear keeps just that.
 - If a save fails, or finds that another program has changed the proposals file, the screen says NOT
   SAVED and the meeting goes on. What's still unsaved at the end is printed, and the exit code is 1.
 - A run that has saved anything looks at the file again every 2 seconds, and as it ends. If the file

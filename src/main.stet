@@ -57,7 +57,7 @@ fn State.has_changes(self) -> Bool { @saved != @app.meeting.proposals() }
 fn State.save(edit self) {
   proposals = @app.meeting.proposals()
   @saved = none
-  @file.save(proposals)
+  @file.save(@app.meeting.chart, proposals)
   @saved = proposals
 }
 
@@ -90,7 +90,7 @@ fn run_on_screen(edit state: State) -> ui.Ending {
 fn save_or_print(edit state: State) {
   if not state.has_changes() and not state.file.has_lost_a_save() { return }
   state.save() catch e {
-    Console.print(proposals_file.encode(state.app.meeting.proposals()))
+    Console.print(proposals_file.encode(state.app.meeting.chart, state.app.meeting.proposals()))
     fail Failure { message: "can't save the proposals, so they're printed above: {e.reason}" }
   }
 }

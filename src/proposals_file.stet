@@ -5,8 +5,10 @@ import ./calendar { Month }
 import ./chart { Chart }
 import ./closure { Closure, Proposal }
 import ./sight { Edge, Landmark }
+import ./survey { Survey }
 
-data SavedFile { proposals: List<SavedProposal> }
+// Older files have no `map`.
+data SavedFile { proposals: List<SavedProposal>, map: Survey? = none }
 data SavedProposal { name: Text, closures: List<SavedClosure> }
 data SavedClosure { edges: List<SavedEdge>, months: List<Month>, gear: List<Text> }
 
@@ -17,7 +19,7 @@ SavedFile is Json { is_saved = true }
 
 pub data Unreadable { message: Text }
 
-pub fn encode(proposals: [Proposal]) -> Text {
+pub fn encode(chart: Chart, proposals: [Proposal]) -> Text {
   saved = proposals.map(proposal => SavedProposal {
     name: proposal.name,
     closures: proposal.closures.map(area => SavedClosure {
@@ -27,14 +29,17 @@ pub fn encode(proposals: [Proposal]) -> Text {
     }),
   })
 
-  json.pretty(json.encode(SavedFile { proposals: saved })) + "\n"
+  json.pretty(json.encode(SavedFile { proposals: saved, map: survey.of(chart) })) + "\n"
 }
 
 // Anything that doesn't fit the map is refused, since dropping it would change what was proposed.
 pub fn decode(chart: Chart, contents: [u8]) -> List<Proposal> {
   saved = json.decode_saved<SavedFile>(contents) catch e { fail Unreadable { message: "{e}" } }
+
+  // A file that doesn't say what the map was is taken to have been saved with today's.
+  at_last_save = saved.map else survey.of(chart)
   saved.proposals.map(proposal => {
-    closures = proposal.closures.map(area => restore_closure(chart, area)) catch e {
+    closures = proposal.closures.map(area => restore_closure(chart, at_last_save, area)) catch e {
       fail Unreadable { message: "{proposal.name}: {e.message}" }
     }
 
@@ -42,7 +47,7 @@ pub fn decode(chart: Chart, contents: [u8]) -> List<Proposal> {
   })
 }
 
-fn restore_closure(chart: Chart, saved: SavedClosure) -> Closure {
+fn restore_closure(chart: Chart, at_last_save: Survey, saved: SavedClosure) -> Closure {
   if saved.gear.first_where(name => not chart.gear.has(name)) is some(unknown) {
     fail Unreadable { message: "the map has no gear called `{unknown}`" }
   }
@@ -56,7 +61,7 @@ fn restore_closure(chart: Chart, saved: SavedClosure) -> Closure {
   Closure {
     edges,
     months: Month.all.filter(month => saved.months.has(month)),
-    gear: chart.gear.filter(name => saved.gear.has(name)),
+    gear: at_last_save.gear_today(chart, saved.gear),
   }
 }
 

@@ -69,7 +69,7 @@ test "proposals that were saved aren't lost unnoticed if their file is replaced 
   on_a_machine(() => {
     table = start_table()
     press(table, "nab\r")
-    theirs = proposals_file.encode([])
+    theirs = proposals_file.encode(samples.cove(), [])
     write_file("cove.json", theirs)
     expect quit(table) == 1 and printed_by(table) == [("Proposal 1", 1)]
     expect read_file("cove.json") == theirs
@@ -129,7 +129,7 @@ test "a file that's been replaced is told of while there's still a screen to tel
   on_a_machine(() => {
     table = start_table()
     press(table, "nab\r")
-    write_file("cove.json", proposals_file.encode([]))
+    write_file("cove.json", proposals_file.encode(samples.cove(), []))
     wait(3s)
     expect screen_of(table).contains("NOT SAVED: another program has changed the proposals file")
   })
@@ -157,7 +157,12 @@ test "after any mishaps, the proposals are soon in the file, or else the screen 
           theirs = none
         }
         :file_replaced | :file_emptied => {
-          contents = if mishap == :file_replaced { proposals_file.encode([]) } else { "" }
+          contents = if mishap == :file_replaced {
+            proposals_file.encode(samples.cove(), [])
+          } else {
+            ""
+          }
+
           main_host().edit_disk((edit disk) => disk.files["cove.json"] = copy contents.bytes)
           theirs = contents
         }

@@ -25,8 +25,8 @@ pub fn open(take path: Path, chart: Chart) -> (Storage, List<Proposal>) {
   (Storage { path, own_contents: [contents] }, proposals)
 }
 
-pub fn Storage.save(edit self, proposals: [Proposal]) {
-  contents = proposals_file.encode(proposals).into_bytes()
+pub fn Storage.save(edit self, chart: Chart, proposals: [Proposal]) {
+  contents = proposals_file.encode(chart, proposals).into_bytes()
   @own_contents.push_unique(contents)
   io.update(@path, wait: 1s, found => {
     if found is some(existing) and not @own_contents.any(own => own == existing) {

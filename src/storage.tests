@@ -9,7 +9,7 @@ with Fs, Disk, FileInfo, FileControl = FakeDisk.new()
 fn save_as(name: Str) -> Bool {
   var file = open("cove.json", cove()).0
   _ = tasks.sleep(1s)
-  file.save([Proposal { name }]) catch _ { return false }
+  file.save(cove(), [Proposal { name }]) catch _ { return false }
   true
 }
 
@@ -21,7 +21,7 @@ test "of two programs that save at once, one is refused and the other's work is 
 }
 
 test "a file that can't be read isn't taken for one with no proposals" {
-  Fs.files["cove.json"] = proposals_file.encode([Proposal { name: "Ann" }]).into_bytes()
+  Fs.files["cove.json"] = proposals_file.encode(cove(), [Proposal { name: "Ann" }]).into_bytes()
   Fs.denied = ["cove.json"]
   expect open("cove.json", cove()) fails Unreadable { .. }
 }
@@ -29,20 +29,20 @@ test "a file that can't be read isn't taken for one with no proposals" {
 test "an older copy that somebody has put back isn't overwritten" {
   run_as_written()
   var file = open("cove.json", cove()).0
-  file.save([Proposal { name: "First" }])
+  file.save(cove(), [Proposal { name: "First" }])
   backup = copy Fs.files["cove.json"]
-  file.save([Proposal { name: "Second" }])
+  file.save(cove(), [Proposal { name: "Second" }])
   Fs.files["cove.json"] = backup
-  expect file.save([Proposal { name: "Third" }]) fails NotSaved { .. }
+  expect file.save(cove(), [Proposal { name: "Third" }]) fails NotSaved { .. }
   expect Fs.files["cove.json"] == backup
 }
 
 test "a power cut leaves the last save that worked, or a later one" {
   var file = open("cove.json", cove()).0, last_saved = 0
-  file.save([Proposal { name: "0" }])
+  file.save(cove(), [Proposal { name: "0" }])
   simulate(() => {
     for version in 1..=3 {
-      file.save([Proposal { name: "{version}" }]) catch _ { continue }
+      file.save(cove(), [Proposal { name: "{version}" }]) catch _ { continue }
       last_saved = version
     }
   })

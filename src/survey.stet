@@ -1,0 +1,26 @@
+// What the proposals depend on in a map. It's saved with them, to tell what's been corrected since.
+import ./chart { Chart }
+
+pub data Survey { gear: List<Text> }
+
+pub fn of(chart: Chart) -> Survey { Survey { gear: chart.gear } }
+
+// Returns the chart's gear that a closure covers, if it covered `banned` at the time of the survey.
+pub fn Survey.gear_today(self, chart: Chart, banned: [Text]) -> List<Text> {
+  // All gear stays all gear, and some gear stays just that.
+  claim if every name in @gear { banned.has(name) } {
+    result == chart.gear
+  } else {
+    every name: Text {
+      result.has(name) == (chart.gear.has(name) and banned.has(name))
+    }
+  }
+
+  // Gear that was allowed never becomes banned, and gear that was banned never becomes allowed.
+  claim every name in @gear {
+    if chart.gear.has(name) { result.has(name) == banned.has(name) }
+  }
+
+  if @gear.all(name => banned.has(name)) { return chart.gear }
+  chart.gear.filter(name => banned.has(name))
+}

@@ -2,11 +2,14 @@
 import ./calendar { Month }
 import ./chart { Group }
 import ./closure { Closure }
+import ./concerns { Concern }
 import ./draft { Draft, Slot }
 import ./meeting { Assessed, Meeting }
+import ./survey { Survey }
 import ./terms { Cursor }
 
 pub type Mode =
+  | showing_concerns(List<Concern>)
   | browsing
   | drawing(Draft)
   | setting_terms(Cursor)
@@ -27,6 +30,12 @@ pub data App {
   notice: Text = "",
   // Why the latest changes aren't saved, for as long as they aren't.
   save_problem: Text? = none,
+}
+
+// Opens on the map, unless there's something to tell about the proposals first.
+pub fn App.new(take meeting: Meeting, at_last_save: Survey) -> App {
+  found = concerns.find(meeting.chart, at_last_save, meeting.proposals())
+  App { meeting, mode: if found.is_empty() { :browsing } else { :showing_concerns(found) } }
 }
 
 // The proposal as it's on the screen, with the edge that's being drawn.

@@ -49,11 +49,30 @@ fn words_of(table: HostProcess) -> Text {
   text_on(table)
 }
 
-test "a closure of all gear covers gear that's added to the map" {
+// Returns what the opening notice says, or none if the table is on another screen.
+fn notice_on(table: HostProcess) -> Text? {
+  rest = try text_on(table).cut_text("Check these proposals before you read them out. ").1
+  rest.cut_text(" ↑↓ scroll").0
+}
+
+// Starts the table, reads its notice if it has one, and quits.
+fn next_notice() -> Text? {
+  table = start_table()
+  notice = notice_on(table)
+  expect quit(table) == 0
+  notice
+}
+
+test "a closure of all gear covers gear that's added to the map, and the notice says so" {
   on_the_practice_map(() => {
     hold_meeting("ndf\r")
     add_gear("lamps", "Lamp fishers")
-    spoken = words_of(start_table())
+    table = start_table()
+    expect notice_on(table) == "Proposal 1 (1 of 1) It now covers a new kind of gear: lamps."
+    expect text_on(table)
+      .starts_with("NO GROUNDS LEFT: in Proposal 1, Lamp fishers (all year), Gleaners (Nov-Mar)")
+
+    spoken = words_of(table)
     expect spoken.contains("It is closed to all gear all year.")
     expect spoken.contains("of the seagrass is under a closure, and 91% is closed all year to all")
     expect spoken.contains("Lamp fishers would give up 100% of their catch, or about 1,200 kg")
@@ -65,9 +84,23 @@ test "a closure of some gear keeps just that" {
   on_the_practice_map(() => {
     hold_meeting("ndf\rt\t\x1b[D \r")
     add_gear("lamps", "Lamp fishers")
+    expect next_notice() is none
     spoken = words_of(start_table())
     expect spoken.contains("It is closed to nets, hand lines, traps and spears all year.")
     expect spoken.contains("Lamp fishers would give up nothing.")
+  })
+}
+
+test "new gear is reported at every start, until a change is saved" {
+  on_the_practice_map(() => {
+    hold_meeting("ndf\r")
+    saved = read_file("bay.json")
+    add_gear("lamps", "Lamp fishers")
+    expect next_notice() is not none
+    hold_meeting("\rgw")
+    expect read_file("bay.json") == saved and next_notice() is not none
+    hold_meeting("\rp")
+    expect next_notice() is none
   })
 }
 

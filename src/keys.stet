@@ -9,6 +9,7 @@ import ./terms { Cursor }
 // Each hint is a key and what it does.
 pub fn hints(mode: Mode) -> List<(Str, Str)> {
   match mode {
+    :showing_concerns(_) => [("↑↓", "scroll"), ("Enter", "go on to the map"), ("q", "quit")]
     :browsing => [
       ("n", "new closure"),
       ("e", "add edge"),
@@ -61,6 +62,11 @@ pub fn listen(edit app: App) {
 fn press(edit app: App, key: Key) {
   app.notice.clear()
   match edit app.mode {
+    :showing_concerns(_) => match key {
+      :enter | :escape => app.mode = :browsing
+      :char('q') => ui.quit()
+      else => {}
+    }
     :browsing => while_browsing(edit app, key)
     :drawing(draft) => match key {
       :enter => app.fix_edge()

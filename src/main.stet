@@ -44,11 +44,11 @@ fn load_map(path: Path) -> Chart {
 
 fn load(options: Options) -> State {
   chart = load_map(options.map.path())
-  (file, proposals) = storage.open(options.proposals.path(), chart) catch e {
+  (file, found) = storage.open(options.proposals.path(), chart) catch e {
     fail Failure { message: "can't read the proposals: {e.message}" }
   }
 
-  app = App { meeting: Meeting.new(chart, proposals) }
+  app = App.new(Meeting.new(chart, found.proposals), found.at_last_save)
   State { saved: app.meeting.proposals(), app, file }
 }
 

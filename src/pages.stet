@@ -1,11 +1,13 @@
-// The screens that are only text: a proposal to read aloud, and the list of keys.
+// The screens that are only text: the opening notice, a proposal to read aloud, and the keys.
 import extra/term_ui as ui
 import extra/tui { Style }
 import ./chart { Chart }
+import ./concerns { Concern }
 import ./meeting { Assessed }
 import ./words
 
 const heading_style = Style { bold: true }
+const warning_style = Style { color: :yellow, bold: true }
 
 const help_text = """
   Closures
@@ -30,6 +32,19 @@ const help_text = """
   """
 
 pub fn help() { ui.scroll("help", () => ui.text(help_text)) }
+
+pub fn opening_notice(entries: [Frozen<Assessed>], found: [Concern]) {
+  ui.scroll("notice", () => ui.column(gap: 1, padding: (1, 1), () => {
+    ui.text("Check these proposals before you read them out.", style: warning_style)
+    for concern in found {
+      name = entries[concern.position].proposal.name
+      ui.column(() => {
+        ui.text("{name} ({concern.position + 1} of {entries.size})", style: heading_style)
+        for reason in concern.reasons { ui.text("  {reason.sentence()}") }
+      })
+    }
+  }))
+}
 
 pub fn read_aloud(chart: Chart, entry: Assessed) {
   closures = entry.proposal.closures

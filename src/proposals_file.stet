@@ -17,6 +17,9 @@ data SavedEdge { from: Text, to: Text }
 
 SavedFile is Json { is_saved = true }
 
+// The proposals as they lie on today's map, and the map as it was.
+pub data Contents { proposals: List<Proposal>, at_last_save: Survey }
+
 pub data Unreadable { message: Text }
 
 pub fn encode(chart: Chart, proposals: [Proposal]) -> Text {
@@ -33,18 +36,20 @@ pub fn encode(chart: Chart, proposals: [Proposal]) -> Text {
 }
 
 // Anything that doesn't fit the map is refused, since dropping it would change what was proposed.
-pub fn decode(chart: Chart, contents: [u8]) -> List<Proposal> {
+pub fn decode(chart: Chart, contents: [u8]) -> Contents {
   saved = json.decode_saved<SavedFile>(contents) catch e { fail Unreadable { message: "{e}" } }
 
   // A file that doesn't say what the map was is taken to have been saved with today's.
   at_last_save = saved.map else survey.of(chart)
-  saved.proposals.map(proposal => {
+  proposals = saved.proposals.map(proposal => {
     closures = proposal.closures.map(area => restore_closure(chart, at_last_save, area)) catch e {
       fail Unreadable { message: "{proposal.name}: {e.message}" }
     }
 
     Proposal { name: proposal.name, closures }
   })
+
+  Contents { proposals, at_last_save }
 }
 
 fn restore_closure(chart: Chart, at_last_save: Survey, saved: SavedClosure) -> Closure {

@@ -17,37 +17,37 @@ test "proposals read back as they were saved" (name: Text, chosen: List<Month>) 
     Proposal { name, closures: [area("AC CB", months, [])] },
     Proposal { name },
   ]
-  expect decode(cove(), encode(cove(), proposals)) == proposals
+  expect decode(cove(), encode(cove(), proposals)).proposals == proposals
 }
 
 test "every closure, edge, month and kind of gear is read back" (seed: u64) {
   proposals = plans() + random_plans(seed)
-  expect decode(lagoon(), encode(lagoon(), proposals)) == proposals
+  expect decode(lagoon(), encode(lagoon(), proposals)).proposals == proposals
 }
 
 test "only a closure of all gear spreads to gear that's added to the map" {
   closures = [0, 1, 2].map(spared => area("AB", [:may], cove().gear[spared..]))
   saved = encode(cove(), [Proposal { name: "Mixed", closures }])
   richer = map_file.parse(cove_text.replace("gear: nets", "gear: spears, nets"))
-  expect decode(richer, saved)[0].closures.map(area => area.gear.join(" "))
+  expect decode(richer, saved).proposals[0].closures.map(area => area.gear.join(" "))
     == ["spears nets traps", "traps", ""]
 }
 
 test "a closure that spared one kind of gear still spares it under a new name" {
   renamed = map_file.parse(cove_text.replace("traps", "pots"))
-  expect decode(renamed, encode(cove(), [elders()])) == [elders()]
+  expect decode(renamed, encode(cove(), [elders()])).proposals == [elders()]
 }
 
 test "in a file that doesn't say what the map was, a closure keeps the gear that it lists" {
   saved = `{"proposals": [{"name": "Old", "closures": [{"months": ["may"], `
     + `"edges": [{"from": "the mast", "to": "the rock"}], "gear": ["nets", "traps"]}]}]}`
   richer = map_file.parse(cove_text.replace("gear: nets", "gear: spears, nets"))
-  expect decode(richer, saved)[0].closures == [area("AB", [:may], ["nets", "traps"])]
+  expect decode(richer, saved).proposals[0].closures == [area("AB", [:may], ["nets", "traps"])]
 }
 
 test "an edge follows its landmarks when the map is corrected" {
   corrected = map_file.parse(cove_text.replace("##B###", "###Z##").replace("B the", "Z the"))
-  edge = decode(corrected, encode(cove(), [elders()]))[0].closures[0].edges[0]
+  edge = decode(corrected, encode(cove(), [elders()])).proposals[0].closures[0].edges[0]
   expect (edge.from.key, edge.from.square.column, edge.closed_side()) == ('Z', 3, :east)
 }
 

@@ -17,7 +17,7 @@ fn start_table() -> HostProcess { machine.start_on("cove.map cove.json", "Cove")
 
 // Returns each proposal's name and its number of closures.
 fn outline(contents: Str) -> List<(Text, Size)> {
-  proposals_file.decode(samples.cove(), contents)
+  proposals_file.decode(samples.cove(), contents).proposals
     .map(proposal => (proposal.name, proposal.closures.size))
 }
 

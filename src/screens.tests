@@ -79,6 +79,8 @@ pub fn compared(screen: Str, proposals: [Proposal]) -> List<Proposal> {
 // Joins rows that were wrapped, and drops their indentation.
 pub fn unwrapped(rows: Str) -> Text { rows.words().list().join(" ").replace("- ", "-") }
 
+pub const all_clear = "No group is left without grounds by what's shown here."
+
 // Returns all that's above the title.
 pub fn banner_of(screen: Str) -> Text { unwrapped(screen.cut_text("Lagoon ·").0) }
 

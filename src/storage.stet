@@ -2,7 +2,8 @@
 import io
 import ./chart { Chart }
 import ./closure { Proposal }
-import ./proposals_file { Unreadable }
+import ./proposals_file { Contents, Unreadable }
+import ./survey
 
 pub type Storage {
   path: Path,
@@ -15,14 +16,15 @@ pub type Storage {
 pub data NotSaved { reason: Text }
 
 // A file that doesn't exist yet has no proposals.
-pub fn open(take path: Path, chart: Chart) -> (Storage, List<Proposal>) {
+pub fn open(take path: Path, chart: Chart) -> (Storage, Contents) {
   contents = io.read(path) catch e {
-    if e.reason is :missing { return (Storage { path, own_contents: [] }, []) }
-    fail Unreadable { message: "{e}" }
+    if e.reason is not :missing { fail Unreadable { message: "{e}" } }
+    nothing = Contents { proposals: [], at_last_save: survey.of(chart) }
+    return (Storage { path, own_contents: [] }, nothing)
   }
 
-  proposals = proposals_file.decode(chart, contents)
-  (Storage { path, own_contents: [contents] }, proposals)
+  found = proposals_file.decode(chart, contents)
+  (Storage { path, own_contents: [contents] }, found)
 }
 
 pub fn Storage.save(edit self, chart: Chart, proposals: [Proposal]) {

@@ -17,7 +17,8 @@ test "of two programs that save at once, one is refused and the other's work is 
   run_as_written()
   (ann, ben) = tasks.all(() => save_as("Ann"), () => save_as("Ben"))
   expect ann != ben
-  expect open("cove.json", cove()).1 == [Proposal { name: if ann { "Ann" } else { "Ben" } }]
+  expect open("cove.json", cove()).1.proposals
+    == [Proposal { name: if ann { "Ann" } else { "Ben" } }]
 }
 
 test "a file that can't be read isn't taken for one with no proposals" {
@@ -48,5 +49,6 @@ test "a power cut leaves the last save that worked, or a later one" {
   })
 
   Disk.restart(Sim.below(9))
-  expect open("cove.json", cove()).1[0].name.to_int() is some(version) and version >= last_saved
+  expect open("cove.json", cove()).1.proposals[0].name.to_int() is some(version)
+    and version >= last_saved
 }

@@ -4,7 +4,9 @@ import extra/tui { Run, Style }
 import ./app { App }
 import ./banner
 import ./compare_view
+import ./concerns { Concern }
 import ./keys
+import ./meeting { Assessed, Meeting }
 import ./pages
 import ./table_view
 
@@ -27,6 +29,7 @@ pub fn show(edit app: App) {
 
 fn body(app: App, columns: Size) {
   match app.mode {
+    :showing_concerns(found) => pages.opening_notice(app.meeting.entries(), found)
     :browsing | :drawing(_) | :setting_terms(_) | :renaming(_) => table_view.show(app, columns)
     :comparing => compare_view.show(app.meeting, columns)
     :reading_aloud => pages.read_aloud(app.meeting.chart, app.meeting.current())
@@ -42,14 +45,36 @@ fn stranded(app: App, columns: Size) -> List<Text> {
         any text in result { text.ends_with(names) }
       }
     }
+  } else if app.mode is :showing_concerns(found) {
+    every at, entry in app.meeting.entries() {
+      if (at == app.meeting.position() or any concern in found { concern.position == at })
+          and banner.names(entry.impact) is some(names) {
+        any text in result { text.ends_with(names) }
+      }
+    }
   } else {
     if banner.names(app.shown().impact) is some(names) { result == [names] } else { result == [] }
   }
 
-  if app.mode is not :comparing { return [banner.names(app.shown().impact) else return []] }
+  entries = match app.mode {
+    :comparing => compare_view.visible(app.meeting, columns)
+    :showing_concerns(found) => named_with_notice(app.meeting, found)
+    else => return [banner.names(app.shown().impact) else return []]
+  }
 
-  compare_view.visible(app.meeting, columns)
-    .filter_map(entry => { "in {entry.proposal.name}, {try banner.names(entry.impact)}" })
+  entries.filter_map(entry => { "in {entry.proposal.name}, {try banner.names(entry.impact)}" })
+}
+
+// The notice names the proposals that it concerns, and the title above it names the current one.
+fn named_with_notice(meeting: Meeting, found: [Concern]) -> List<Frozen<Assessed>> {
+  var named = List<Frozen<Assessed>>()
+  for at, entry in meeting.entries() {
+    if at == meeting.position() or found.any(concern => concern.position == at) {
+      named.push(entry)
+    }
+  }
+
+  named
 }
 
 fn name_input(edit app: App) {

@@ -2,7 +2,7 @@
 import ./impact
 import ./meeting { Meeting }
 import ./samples { cove, lagoon, plans, random_plans }
-import ./screens { banner_of, lagoon_screen, render, stranded_by }
+import ./screens { all_clear, banner_of, lagoon_screen, render, stranded_by }
 
 // Returns the text on the screen after these keys are typed.
 fn screen_after(keys: Str) -> Text {
@@ -96,8 +96,6 @@ test "the comparison's banner turns with its pages" {
       + "in Rest, Trappers (Aug)"
   expect banner_of(lagoon_screen(plans(), "c\x1b[D")) == "NO GROUNDS LEFT: in West, Netters (Mar)"
 }
-
-const all_clear = "No group is left without grounds by what's shown here."
 
 test "at any width, the comparison's banner covers just the proposals that are on the screen" {
   for columns in [40, 56, 57, 77, 78, 99, 120, 141, 200] {

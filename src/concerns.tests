@@ -1,0 +1,51 @@
+// The notice that the program opens on, as it's seen and worked.
+import extra/term_ui as ui
+import ./app { App }
+import ./meeting { Meeting }
+import ./samples { lagoon, plans, random_plans }
+import ./screens { banner_of, lagoon_screen, render, stranded_by, unwrapped }
+
+// Opens the lagoon as if the proposals had been saved when it had no traps, and types the keys.
+fn notice_after(proposals: [Proposal], keys: Str, size: (Int, Int) = (80, 24)) -> Text {
+  at_last_save = Survey { ..survey.of(lagoon()), gear: ["nets", "hand lines", "spears"] }
+  var app = App.new(Meeting.new(lagoon(), proposals), at_last_save), session = ui.Session.new(size)
+  session.send_keys(keys, uses_alt: false)
+  render(edit session, edit app)
+}
+
+test "the notice stays until Enter or Esc, and no other key does anything" {
+  expect notice_after(plans(), "").contains("It now covers a new kind of gear: traps.")
+  expect notice_after(plans(), "nemtxpdrXcwgsu? \t\x7f\x1b[C") == notice_after(plans(), "")
+  expect notice_after(plans(), "xX" + each("\r", "\x1b")) == lagoon_screen(plans(), "")
+}
+
+test "a long notice scrolls, under the banner" {
+  proposals = plans() + plans() + [Proposal { ..plans()[1], name: "Last" }]
+  at_the_end = notice_after(proposals, "\x1b[B".repeat(60))
+  expect not notice_after(proposals, "").contains("Last (15 of 15)")
+  expect at_the_end.contains("Last (15 of 15)")
+  expect banner_of(at_the_end) == banner_of(notice_after(proposals, ""))
+}
+
+test "proposals with blank or repeated names are told apart" {
+  proposals = ["Twin", "", "Twin"].map(name => Proposal { ..plans()[1], name })
+  reason = "It now covers a new kind of gear: traps."
+  expect unwrapped(notice_after(proposals, ""))
+    .contains("Twin (1 of 3) {reason} (2 of 3) {reason} Twin (3 of 3) {reason}")
+}
+
+test "the notice's banner covers each proposal that's named on the screen" (seed: u64) {
+  screen = notice_after(random_plans(seed), "", (80, 80))
+  below_banner = screen.cut_text("Lagoon ·").1 else panic("there's no title")
+  if not below_banner.contains("Check these proposals") { return }
+
+  named = random_plans(seed)
+    .filter(proposal => below_banner.contains(proposal.name) and stranded_by(proposal) != "")
+    .map(proposal => "in {proposal.name}, {stranded_by(proposal)}")
+  expect banner_of(screen)
+    == if named.is_empty() { screens.all_clear } else { "NO GROUNDS LEFT: {named.join("; ")}" }
+}
+
+test "the notice doesn't crash for lack of room" {
+  expect notice_after(plans(), "\x1b[B", (each(0, 1, 2, 15), each(0, 1, 5))).lines().size <= 5
+}

@@ -139,3 +139,40 @@ test "whatever is added and saved later, a closure covers the gear that was read
     }
   })
 }
+
+fn move_the_beacon_west() { correct_map("..........G", "G..........") }
+
+test "a moved landmark is reported at every start, until a change is saved" {
+  on_the_practice_map(() => {
+    hold_meeting("ndg\rpnaf\r")
+    saved = read_file("bay.json")
+    expect words_of(start_table()).contains("76% of the reef")
+    move_the_beacon_west()
+    told = "Proposal 1 (1 of 2) A landmark of its edges has moved: the channel beacon."
+    table = start_table()
+    expect notice_on(table) == told and not text_on(table).contains("Proposal 2")
+
+    spoken = words_of(table)
+    expect spoken.contains("98% of the reef") and spoken.contains("Net crews would give up 54%")
+    press(table, "\r")
+    expect quit(table) == 0 and read_file("bay.json") == saved and next_notice() == told
+
+    hold_meeting("\r\x1b[CrElders\r")
+    expect next_notice() is none
+  })
+}
+
+test "a landmark that no edge uses isn't reported, nor a catch, habitat, grounds or a letter" {
+  on_the_practice_map(() => {
+    hold_meeting("naf\r")
+    move_the_beacon_west()
+    correct_map("all year; 180", "all year; 200")
+    expect next_notice() is none
+
+    correct_map(`##C"""`, "##C***")
+    correct_map("fishes: n; gleaning", "fishes: n b; gleaning")
+    correct_map("#A#", "#Z#")
+    correct_map("landmark: A", "landmark: Z")
+    expect next_notice() is none
+  })
+}

@@ -176,3 +176,49 @@ test "a landmark that no edge uses isn't reported, nor a catch, habitat, grounds
     expect next_notice() is none
   })
 }
+
+// Swaps a landmark with the square that's this many characters further on in the map's text.
+fn shift_landmark(key: u8, offset: Int) {
+  var text = map_text().into_bytes()
+  top = text.find_bytes("chart:") else panic("there's no chart")
+  at = top + (text[top..].find(key) else panic("there's no such landmark"))
+  text.swap(at, at + offset)
+  write_file("bay.map", text)
+}
+
+type LandmarkKey = u8 where 'A' <= it <= 'G'
+type LandmarkStep = moved_along(LandmarkKey) | moved_across(LandmarkKey) | put_back | change_saved
+
+test "after any moves, the notice has just the proposals whose edges aren't as they were saved" (
+  steps: [LandmarkStep; 4],
+) {
+  set_time_limit(120s)
+  on_the_practice_map(() => {
+    hold_meeting("ndg\rpnaf\rnce\rpndg\recg\r")
+    keys_used = ["DG", "ACEF", "CDG"]
+    var saved_with = map_file.parse(map_text())
+    for step in steps {
+      match step {
+        :moved_along(key) => shift_landmark(key, 1)
+        // A row takes 51 characters. G is near the bottom, so it goes north.
+        :moved_across(key) => shift_landmark(key, if key == 'G' { -51 } else { 51 })
+        :put_back => write_file("bay.map", practice_map)
+        :change_saved => {
+          hold_meeting("\rt \r")
+          saved_with = map_file.parse(map_text())
+        }
+      }
+
+      moved =
+        map_file.parse(map_text()).landmarks.filter(mark => not saved_with.landmarks.has(mark))
+      var told = List<Text>()
+      for at, keys in keys_used {
+        used = moved.filter(mark => keys.contains("{mark.key}"))
+        if not used.is_empty() { told.push("Proposal {at + 1} ({at + 1} of 3)") }
+        told.append(used.map(mark => "A landmark of its edges has moved: {mark.name}."))
+      }
+
+      expect next_notice() == if told.is_empty() { none } else { told.join(" ") }
+    }
+  })
+}

@@ -25,6 +25,8 @@
 5. The words that are read aloud describe the same water, months and gear that the bars count.
 6. The meeting's proposals are never lost or changed without the facilitator being told.
 7. A closure that was read out as closed to all gear stays closed to all gear until she changes it.
+8. A saved proposal's edges and gear never change with the map without her being told which
+   proposal, and why.
 
 ## Other rules that a user would notice
 - A square is in a closure if its middle is. One whose middle is exactly on a sight line is closed.
@@ -56,9 +58,10 @@
   If a name that they use is gone, the program refuses to start, and leaves the proposals file alone.
 - A closure that covered all of the map's gear at the last save covers gear that's added later too.
   One that covered only some gear keeps just that.
-- The program opens on a notice if a saved proposal now covers a new kind of gear. It gives each such
-  proposal's name and position, and why. Only Enter, Esc and `q` leave it, and reading it saves
-  nothing. Its banner covers the proposals that it names, and the one in the title.
+- The program opens on a notice if a saved proposal's edges use a landmark that's on another square
+  than at the last save, or it now covers a new kind of gear. The notice gives each such proposal's
+  name and position, and why. Only Enter, Esc and `q` leave it, and reading it saves nothing. Its
+  banner covers the proposals that it names, and the one in the title.
 - If a save fails, or finds that another program has changed the proposals file, the screen says NOT
   SAVED and the meeting goes on. What's still unsaved at the end is printed, and the exit code is 1.
 - A run that has saved anything looks at the file again every 2 seconds, and as it ends. If the file

@@ -1,6 +1,6 @@
 // No-fishing areas, and the proposals that are made of them.
 import ./calendar { Month }
-import ./sight { Edge, Square }
+import ./sight { Edge, Landmark, Square }
 
 pub type Edges = List<Edge> where it.size > 0
 
@@ -10,6 +10,10 @@ pub data Closure { edges: Edges, months: List<Month>, gear: List<Text> }
 pub data Proposal { name: Text, closures: List<Closure> = [] }
 
 pub fn Closure.contains(self, square: Square) -> Bool { @edges.all(edge => edge.closes(square)) }
+
+pub fn Closure.uses(self, landmark: Landmark) -> Bool {
+  @edges.any(edge => edge.from == landmark or edge.to == landmark)
+}
 
 pub fn Closure.applies(self, month: Month, gear: Str) -> Bool {
   @months.has(month) and @gear.any(banned => banned == gear)

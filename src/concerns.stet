@@ -1,9 +1,10 @@
 // What the facilitator has to be told about the saved proposals before the meeting begins.
 import ./chart { Chart }
 import ./closure { Proposal }
+import ./sight { Landmark }
 import ./survey { Survey }
 
-pub type Reason = new_gear(Text)
+pub type Reason = moved_landmark(Text) | new_gear(Text)
 
 // A proposal goes by its position, since a saved name may be blank or repeated.
 pub data Concern { position: Size, reasons: List<Reason> }
@@ -19,7 +20,14 @@ pub fn find(chart: Chart, at_last_save: Survey, proposals: [Proposal]) -> List<C
 }
 
 fn reasons_for(chart: Chart, at_last_save: Survey, proposal: Proposal) -> List<Reason> {
-  new_gear(chart, at_last_save, proposal).map(name => Reason.new_gear(name))
+  moved_landmarks(chart, at_last_save, proposal).map(mark => Reason.moved_landmark(mark.name))
+    + new_gear(chart, at_last_save, proposal).map(name => Reason.new_gear(name))
+}
+
+fn moved_landmarks(chart: Chart, at_last_save: Survey, proposal: Proposal) -> List<Landmark> {
+  chart.landmarks.filter(mark => {
+    at_last_save.has_elsewhere(mark) and proposal.closures.any(area => area.uses(mark))
+  })
 }
 
 fn new_gear(chart: Chart, at_last_save: Survey, proposal: Proposal) -> List<Text> {
@@ -30,6 +38,7 @@ fn new_gear(chart: Chart, at_last_save: Survey, proposal: Proposal) -> List<Text
 
 pub fn Reason.sentence(self) -> Text {
   match self {
+    :moved_landmark(name) => "A landmark of its edges has moved: {name}."
     :new_gear(name) => "It now covers a new kind of gear: {name}."
   }
 }

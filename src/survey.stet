@@ -1,9 +1,23 @@
 // What the proposals depend on in a map. It's saved with them, to tell what's been corrected since.
 import ./chart { Chart }
+import ./sight { Landmark, Square }
 
-pub data Survey { gear: List<Text> }
+pub data Survey { gear: List<Text>, landmarks: List<SurveyedLandmark> }
+pub data SurveyedLandmark { name: Text, square: Square }
 
-pub fn of(chart: Chart) -> Survey { Survey { gear: chart.gear } }
+pub fn of(chart: Chart) -> Survey {
+  Survey {
+    gear: chart.gear,
+    landmarks: chart.landmarks.map(mark => SurveyedLandmark {
+      name: mark.name,
+      square: mark.square,
+    }),
+  }
+}
+
+pub fn Survey.has_elsewhere(self, landmark: Landmark) -> Bool {
+  @landmarks.any(surveyed => surveyed.name == landmark.name and surveyed.square != landmark.square)
+}
 
 // Returns the chart's gear that a closure covers, if it covered `banned` at the time of the survey.
 pub fn Survey.gear_today(self, chart: Chart, banned: [Text]) -> List<Text> {

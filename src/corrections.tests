@@ -222,3 +222,33 @@ test "after any moves, the notice has just the proposals whose edges aren't as t
     }
   })
 }
+
+// This was saved before files recorded the map. Its closure is both sides of one sight line.
+const old_file = """
+  \{"proposals": [\{"name": "Old", "closures": [\{
+    "edges": [
+      \{"from": "the radio mast", "to": "the channel beacon"},
+      \{"from": "the channel beacon", "to": "the radio mast"}
+    ],
+    "months": ["january", "february", "march", "april", "may", "june", "july", "august",
+      "september", "october", "november", "december"],
+    "gear": ["nets", "hand lines", "traps", "spears", "gleaning"]
+  }]}]}
+  """
+
+const no_room = "Old (1 of 1) Closure 1 has no room for a boat. Mend its edges, or remove it."
+
+test "a closure with no room still counts, and is reported until it's mended or removed" {
+  on_the_practice_map(() => {
+    write_file("bay.json", old_file)
+    table = start_table()
+    expect notice_on(table) == no_room
+    expect words_of(table).contains("of their catch, or about 202 kg a year.")
+    expect quit(table) == 0 and read_file("bay.json") == old_file
+
+    hold_meeting("\rt \r")
+    expect next_notice() == no_room
+    hold_meeting(each("\rx", "\r\x7f", "\rm \r"))
+    expect next_notice() is none
+  })
+}

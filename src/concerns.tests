@@ -36,9 +36,9 @@ test "proposals with blank or repeated names are told apart" {
 
 test "the notice's banner covers each proposal that's named on the screen" (seed: u64) {
   screen = notice_after(random_plans(seed), "", (80, 80))
-  below_banner = screen.cut_text("Lagoon ·").1 else panic("there's no title")
-  if not below_banner.contains("Check these proposals") { return }
+  if screens.notice_in(screen) is none { return }
 
+  below_banner = screen.cut_text("Lagoon ·").1 else panic("there's no title")
   named = random_plans(seed)
     .filter(proposal => below_banner.contains(proposal.name) and stranded_by(proposal) != "")
     .map(proposal => "in {proposal.name}, {stranded_by(proposal)}")
@@ -48,4 +48,26 @@ test "the notice's banner covers each proposal that's named on the screen" (seed
 
 test "the notice doesn't crash for lack of room" {
   expect notice_after(plans(), "\x1b[B", (each(0, 1, 2, 15), each(0, 1, 5))).lines().size <= 5
+}
+
+test "the notice has just the closures that the keys refuse to fix as they are" (seed: u64) {
+  set_time_limit(120s)
+  proposals = random_plans(seed)
+  var told = List<Text>()
+  for at, proposal in proposals {
+    refused = List.filled_by(proposal.closures.size, number => number).filter(number => {
+      lagoon_screen([proposal], "\t".repeat(number) + "m\r").contains("No water lies inside")
+    })
+
+    if not refused.is_empty() { told.push("{proposal.name} ({at + 1} of {proposals.size})") }
+    told.append(refused.map(number => {
+      "Closure {number + 1} has no room for a boat. Mend its edges, or remove it."
+    }))
+  }
+
+  var app = App.new(Meeting.new(lagoon(), proposals), survey.of(lagoon()))
+  var session = ui.Session.new((80, 80))
+  expect screens.notice_in(render(edit session, edit app))
+    == if told.is_empty() { none } else { told.join(" ") }
+  expect app.meeting.proposals() == proposals
 }

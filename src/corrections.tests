@@ -49,11 +49,7 @@ fn words_of(table: HostProcess) -> Text {
   text_on(table)
 }
 
-// Returns what the opening notice says, or none if the table is on another screen.
-fn notice_on(table: HostProcess) -> Text? {
-  rest = try text_on(table).cut_text("Check these proposals before you read them out. ").1
-  rest.cut_text(" ↑↓ scroll").0
-}
+fn notice_on(table: HostProcess) -> Text? { screens.notice_in(text_on(table)) }
 
 // Starts the table, reads its notice if it has one, and quits.
 fn next_notice() -> Text? {

@@ -91,3 +91,10 @@ pub fn stranded_by(proposal: Proposal) -> Text {
     .map(loss => "{loss.group} ({calendar.brief(loss.stranded_months)})")
     .join(", ")
 }
+
+// Returns what the opening notice says, or none if this is another screen.
+pub fn notice_in(screen: Str) -> Text? {
+  text = unwrapped(screen)
+  rest = try text.cut_text("Check these proposals before you read them out. ").1
+  rest.cut_text(" ↑↓ scroll").0
+}

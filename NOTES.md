@@ -59,9 +59,10 @@
 - A closure that covered all of the map's gear at the last save covers gear that's added later too.
   One that covered only some gear keeps just that.
 - The program opens on a notice if a saved proposal's edges use a landmark that's on another square
-  than at the last save, or it now covers a new kind of gear. The notice gives each such proposal's
-  name and position, and why. Only Enter, Esc and `q` leave it, and reading it saves nothing. Its
-  banner covers the proposals that it names, and the one in the title.
+  than at the last save, it now covers a new kind of gear, or it has a closure whose water the keys
+  would refuse. Such a closure still counts. The notice gives each such proposal's name and
+  position, and why. Only Enter, Esc and `q` leave it, and reading it saves nothing. Its banner
+  covers the proposals that it names, and the one in the title.
 - If a save fails, or finds that another program has changed the proposals file, the screen says NOT
   SAVED and the meeting goes on. What's still unsaved at the end is printed, and the exit code is 1.
 - A run that has saved anything looks at the file again every 2 seconds, and as it ends. If the file

@@ -1,10 +1,9 @@
 // What the facilitator has to be told about the saved proposals before the meeting begins.
 import ./chart { Chart }
 import ./closure { Proposal }
-import ./sight { Landmark }
 import ./survey { Survey }
 
-pub type Reason = moved_landmark(Text) | new_gear(Text)
+pub type Reason = moved_landmark(Text) | new_gear(Text) | no_room(closure: Size)
 
 // A proposal goes by its position, since a saved name may be blank or repeated.
 pub data Concern { position: Size, reasons: List<Reason> }
@@ -20,25 +19,30 @@ pub fn find(chart: Chart, at_last_save: Survey, proposals: [Proposal]) -> List<C
 }
 
 fn reasons_for(chart: Chart, at_last_save: Survey, proposal: Proposal) -> List<Reason> {
-  moved_landmarks(chart, at_last_save, proposal).map(mark => Reason.moved_landmark(mark.name))
-    + new_gear(chart, at_last_save, proposal).map(name => Reason.new_gear(name))
-}
+  var reasons = List<Reason>()
+  for mark in chart.landmarks {
+    if at_last_save.has_elsewhere(mark) and proposal.closures.any(area => area.uses(mark)) {
+      reasons.push(:moved_landmark(mark.name))
+    }
+  }
 
-fn moved_landmarks(chart: Chart, at_last_save: Survey, proposal: Proposal) -> List<Landmark> {
-  chart.landmarks.filter(mark => {
-    at_last_save.has_elsewhere(mark) and proposal.closures.any(area => area.uses(mark))
-  })
-}
+  for name in chart.gear {
+    if not at_last_save.gear.has(name) and proposal.closures.any(area => area.gear.has(name)) {
+      reasons.push(:new_gear(name))
+    }
+  }
 
-fn new_gear(chart: Chart, at_last_save: Survey, proposal: Proposal) -> List<Text> {
-  chart.gear.filter(name => {
-    not at_last_save.gear.has(name) and proposal.closures.any(area => area.gear.has(name))
-  })
+  for at, area in proposal.closures {
+    if not area.has_water(chart) { reasons.push(:no_room(at)) }
+  }
+
+  reasons
 }
 
 pub fn Reason.sentence(self) -> Text {
   match self {
     :moved_landmark(name) => "A landmark of its edges has moved: {name}."
     :new_gear(name) => "It now covers a new kind of gear: {name}."
+    :no_room(at) => "Closure {at + 1} has no room for a boat. Mend its edges, or remove it."
   }
 }

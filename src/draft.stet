@@ -50,12 +50,6 @@ pub fn Draft.closure(self) -> Closure { @preview.proposal.closures[@slot.closure
 
 pub fn Draft.edge(self) -> Edge { @closure().edges[@slot.edge] }
 
-// Squares on the edges themselves aren't enough, since both sides of one line would share those.
-pub fn Draft.has_water(self, chart: Chart) -> Bool {
-  edges = @closure().edges
-  chart.sea().any(square => edges.all(edge => edge.depth(square) > 0))
-}
-
 pub fn Draft.flip(edit self, chart: Chart) { @place(chart, @edge().flipped()) }
 
 // Snaps the edge to the line that's nearest the pointer, still closing the same way if it can.

@@ -49,9 +49,20 @@ Path("ocean.map").write_text(map_text())
 proposals = [{"name": f"Plan{n}", "closures": [closure() for _ in range(12)]} for n in range(8)]
 Path("ocean.json").write_text(json.dumps({"proposals": proposals}))
 
-table = Terminal("ocean.map", "ocean.json")
-for keys, expected in [
-    ("", "Ocean"),
+
+def hold_meeting(steps):
+    table = Terminal("ocean.map", "ocean.json")
+    for keys, expected in steps:
+        start = time.monotonic()
+        table.press(keys, expected)
+        print(f"{keys!r}: {time.monotonic() - start:.2f} s")
+    table.quit()
+
+
+# Some of the random closures have no room for a boat, so this opens on the notice.
+hold_meeting([
+    ("", "room"),
+    ("\r", "Reef"),
     ("g", "Crew0"),
     ("n", "Closing"),
     ("a", "which"),
@@ -59,10 +70,11 @@ for keys, expected in [
     ("\r", "Closure"),
     ("c", "Plan1"),
     ("w", "closures."),
-]:
-    start = time.monotonic()
-    table.press(keys, expected)
-    print(f"{keys!r}: {time.monotonic() - start:.2f} s")
-table.quit()
+])
 
 assert len(json.loads(Path("ocean.json").read_text())["proposals"][0]["closures"]) == 13
+
+# This map has a new kind of gear, and its landmarks are drawn afresh.
+GEAR.append("lamps")
+Path("ocean.map").write_text(map_text())
+hold_meeting([("", "moved:"), ("\x1b[6~", "lamps."), ("\r", "Reef")])

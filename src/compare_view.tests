@@ -53,3 +53,12 @@ test "each column describes its own proposal's closures, and names who gives up 
       == proposal.closures.map(area => listener.audible(area))
   }
 }
+
+test "a fourth proposal is compared with the two before it" {
+  screen = screens.screen_on(samples.kelapa_bay(), [], "naf\rpnaf \rppc")
+  (banner, some(rest)) = screen.cut_text("Kelapa Bay · Proposal 4 (4 of 4)") else panic("no title")
+  expect unwrapped(rest.lines()[1]) == "Proposal 2 Proposal 3 Proposal 4"
+  expect unwrapped(banner)
+    == "NO GROUNDS LEFT: in Proposal 2, Net crews (all year), Hand liners (all year), "
+      + "Spear divers (Mar-Nov)"
+}

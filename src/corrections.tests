@@ -4,11 +4,10 @@ import ./listener
 import ./machine { press, quit, screen_of }
 import ./main
 import ./map_file
+import ./samples { practice_map }
 import ./screens { unwrapped }
 
 with scenarios
-
-const practice_map: [u8] = embed "../maps/kelapa-bay.map"
 
 fn on_the_practice_map(scene: fn()) {
   scenarios.run(main.main, autostart: false, files: [("bay.map", practice_map)], scene)

@@ -1,4 +1,4 @@
-// Maps that are small enough to work out by hand.
+// Maps that are small enough to work out by hand, and the practice map.
 import random
 import ./calendar { Month }
 import ./chart { Chart }
@@ -74,6 +74,12 @@ const lagoon_text = """
 
 pub fn lagoon() -> Chart {
   map_file.parse(lagoon_text) catch e { panic("{e.message}") }
+}
+
+pub const practice_map: [u8] = embed "../maps/kelapa-bay.map"
+
+pub fn kelapa_bay() -> Chart {
+  map_file.parse(practice_map.utf8_lossy()) catch e { panic("{e.message}") }
 }
 
 // Each side is two letters of the chart's landmarks. "AB" closes the west, and "BA" the east.

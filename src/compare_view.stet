@@ -26,6 +26,10 @@ fn page(meeting: Meeting, columns: Size) -> (Size, Size) {
 pub fn visible(meeting: Meeting, columns: Size) -> List<Frozen<Assessed>> {
   claim any entry in result { identical(entry, meeting.current()) }
 
+  // A proposal is left out only if there's no room for another column.
+  claim result.size == meeting.entries().size
+    or label_columns + (result.size + 1) * (gap + min_proposal_columns) >= columns
+
   (first, end) = page(meeting, columns)
   meeting.entries()[first..end]
 }

@@ -48,6 +48,7 @@
   the names need more than half of it, the banner turns a page every 4 seconds.
 - A group's name is never cut: if it doesn't fit beside its bar, it goes above it. A proposal's name
   is cut only if it needs more than the title's row, or than five rows of the comparison.
+- The comparison goes by pages, and fills a short last page with the proposals just before it.
 - If the groups' bars don't all fit beside the map, those that lose least are left out and counted,
   and a long list of groups that tie for giving up the most is counted too. The comparison and the
   words have them all.

@@ -14,13 +14,14 @@ const max_name_rows = 5
 
 const heading_style = Style { bold: true }
 
-// Returns the range of proposals that fits on the screen and includes the current one.
+// Returns the range of proposals that fits on the screen and includes the current one. A short last
+// page is filled with the proposals just before it.
 fn page(meeting: Meeting, columns: Size) -> (Size, Size) {
   claim result.0 <= meeting.position() < result.1 <= meeting.entries().size
 
   size = max((columns - label_columns - 1) / (min_proposal_columns + gap), 1)
-  first = meeting.position() / size * size
-  (first, min(first + size, meeting.entries().size))
+  end = min(meeting.position() / size * size + size, meeting.entries().size)
+  (max(end - size, 0), end)
 }
 
 pub fn visible(meeting: Meeting, columns: Size) -> List<Frozen<Assessed>> {

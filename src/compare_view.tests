@@ -62,3 +62,9 @@ test "a fourth proposal is compared with the two before it" {
     == "NO GROUNDS LEFT: in Proposal 2, Net crews (all year), Hand liners (all year), "
       + "Spear divers (Mar-Nov)"
 }
+
+test "only the last page is filled out, with the proposals just before it, in their order" {
+  (count, at, first) = each((2, 1, 0), (4, 2, 0), (4, 3, 1), (5, 3, 2), (7, 5, 3), (7, 6, 4))
+  screen = lagoon_screen(plans()[..count], "c" + "\x1b[C".repeat(at))
+  expect screens.compared(screen, plans()) == plans()[first..count].first_items(3)
+}

@@ -94,7 +94,9 @@ test "the comparison's banner turns with its pages" {
   expect banner_of(lagoon_screen(plans(), "c" + "\x1b[C".repeat(each(3..6))))
     == "NO GROUNDS LEFT: in East, Netters (Jun), Liners (Jul); in South, Divers (Nov-Jan); "
       + "in Rest, Trappers (Aug)"
-  expect banner_of(lagoon_screen(plans(), "c\x1b[D")) == "NO GROUNDS LEFT: in West, Netters (Mar)"
+  expect banner_of(lagoon_screen(plans(), "c\x1b[D"))
+    == "NO GROUNDS LEFT: in South, Divers (Nov-Jan); in Rest, Trappers (Aug); "
+      + "in West, Netters (Mar)"
 }
 
 test "at any width, the comparison's banner covers just the proposals that are on the screen" {
@@ -138,7 +140,7 @@ test "on a small screen, the banner's pages add up to all of it, whatever is bel
 }
 
 test "proposals that don't fit side by side are reached by the arrows" {
-  expect not screen_after("pppc").contains("Proposal 3")
+  expect not screen_after("pppc").contains("Proposal 1")
   expect screen_after("pppc\x1b[D").contains("Proposal 1")
 }
 

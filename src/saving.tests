@@ -6,6 +6,7 @@ import ./machine { press, quit, screen_of }
 import ./main
 import ./proposals_file
 import ./samples { cove_text }
+import ./screens
 
 with scenarios
 
@@ -180,5 +181,24 @@ test "after any mishaps, the proposals are soon in the file, or else the screen 
         expect if is_told { is_full } else { on_disk() == [("Proposal 1", closures)] }
       }
     }
+  })
+}
+
+test "Esc takes ticks back off the screen and out of the file, and leaves none to undo" {
+  on_a_machine(() => {
+    write_file("bay.map", samples.practice_map)
+    table = machine.start_on("bay.map bay.json", "Kelapa Bay")
+    press(table, "naf\r")
+    saved = read_file("bay.json")
+    press(table, "t \x1b[C ")
+    expect screen_of(table).contains("Mar-Dec; all gear") and read_file("bay.json") != saved
+
+    press(table, "\x1b")
+    expect screen_of(table).contains("Closure 1 of 1: all year; all gear")
+    expect screens.bars_after(screen_of(table), "Gleaners")[0].percent == "70%"
+    expect read_file("bay.json") == saved
+
+    press(table, "u")
+    expect screen_of(table).contains("There are no closures yet.")
   })
 }

@@ -112,3 +112,31 @@ test "a closure has room for a boat, and an edge is fixed if it leaves a whole s
     for area in app.meeting.closures() { expect moorings(area).sum() > 0 }
   }
 }
+
+// Returns the proposals after these keys, and after each of four presses of u.
+fn way_back_after(keys: Str) -> List<List<Proposal>> {
+  List.filled_by(5, presses => proposals_after(keys + "u".repeat(presses)))
+}
+
+test "whatever is begun and then cancelled with Esc, it's as if it had never been" (seed: u64) {
+  set_time_limit(120s)
+  var chance = random.new(seed)
+  changes: List<Text> = ["\t", "\x1b[C", "d", "u", "nab\r", "t \r", "t\tat", "t \x1b"]
+  tries: List<Text> = [" ", " ", "a", "b", "u", "\t", "\x1b[B", "\x1b[C", "\x1b[D"]
+  earlier = List.filled_by(chance.below(4), _ => changes[chance.below(changes.size)]).join("")
+  tried = List.filled_by(chance.below(8), _ => tries[chance.below(tries.size)]).join("")
+  for start in ["t", "n", "e", "m", "r"] {
+    keys = "{earlier}{start}{tried}\x1b"
+
+    // On the map, Esc only clears what the last key said.
+    expect lagoon_screen(plans(), keys) == lagoon_screen(plans(), earlier + "\x1b")
+    expect way_back_after(keys) == way_back_after(earlier)
+  }
+}
+
+test "Enter and t keep the ticks, which u takes back one at a time" {
+  ticked = "t \x1b[C " + each("\r", "t")
+  expect proposals_after(ticked)[0].closures[0].months == Month.all[2..]
+  expect proposals_after(ticked + "u")[0].closures[0].months == Month.all[1..]
+  expect proposals_after(ticked + "uu") == plans()
+}

@@ -55,6 +55,8 @@
 - Where a character of the map spans several squares, it shows a ground if any of them is in it, and
   as lost if any of those is. Landmarks that would share a character are drawn side by side.
 - Undo goes back as far as the start of this run.
+- Ticks for months and gear are saved as they're made. Esc puts them back as they were at `t`, saves
+  that, and leaves none of them to undo.
 - Proposals refer to landmarks and gear by name, so they follow a landmark that's moved on the map.
   If a name that they use is gone, the program refuses to start, and leaves the proposals file alone.
 - A closure that covered all of the map's gear at the last save covers gear that's added later too.

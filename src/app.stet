@@ -12,7 +12,8 @@ pub type Mode =
   | showing_concerns(List<Concern>)
   | browsing
   | drawing(Draft)
-  | setting_terms(Cursor)
+  // Each tick changes the meeting at once, so Esc needs it as it was before them.
+  | setting_terms(cursor: Cursor, before: Meeting)
   | renaming(Text)
   | comparing
   | reading_aloud
@@ -126,7 +127,18 @@ pub fn App.remove_closure(edit self) {
 }
 
 pub fn App.begin_terms(edit self) {
-  if @closure() is not none { @mode = :setting_terms(:month(:january)) }
+  if @closure() is not none { @mode = :setting_terms(:month(:january), @meeting) }
+}
+
+pub fn App.move_to_term(edit self, next: Cursor) {
+  if edit @mode is :setting_terms(cursor, _) { cursor = next }
+}
+
+// This puts back the way to undo as well, so none of the ticks is left on it.
+pub fn App.cancel_terms(edit self) {
+  :setting_terms(_, before) = @mode else return
+  @meeting = before
+  @mode = :browsing
 }
 
 pub fn App.toggle_term(edit self, cursor: Cursor) {

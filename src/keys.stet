@@ -30,11 +30,12 @@ pub fn hints(mode: Mode) -> List<(Str, Str)> {
       ("Enter", "fix"),
       ("Esc", "cancel"),
     ]
-    :setting_terms(_) => [
+    :setting_terms(_, _) => [
       ("Arrows", "move"),
       ("Space", "tick"),
       ("a", "all or none"),
       ("Enter", "done"),
+      ("Esc", "cancel"),
     ]
     :renaming(_) => [("Enter", "rename"), ("Esc", "cancel")]
     :showing_help => [("↑↓", "scroll"), ("Enter", "back to the map")]
@@ -73,7 +74,7 @@ fn press(edit app: App, key: Key) {
       :escape => app.mode = :browsing
       else => app.notice = while_drawing(edit draft, app.meeting.chart, key) else ""
     }
-    :setting_terms(cursor) => while_setting_terms(edit app, copy cursor, key)
+    :setting_terms(cursor, _) => while_setting_terms(edit app, copy cursor, key)
     :renaming(_) => if key is :escape { app.mode = :browsing }
     :comparing | :reading_aloud => while_reviewing(edit app, key)
     :showing_help => app.mode = :browsing
@@ -127,12 +128,13 @@ fn while_drawing(edit draft: Draft, chart: Chart, key: Key) -> Text? {
 
 fn while_setting_terms(edit app: App, cursor: Cursor, key: Key) {
   match key {
-    :left => app.mode = :setting_terms(cursor.moved(-1, app.meeting.chart.gear))
-    :right => app.mode = :setting_terms(cursor.moved(1, app.meeting.chart.gear))
-    :up | :down | :tab => app.mode = :setting_terms(cursor.other_row())
+    :left => app.move_to_term(cursor.moved(-1, app.meeting.chart.gear))
+    :right => app.move_to_term(cursor.moved(1, app.meeting.chart.gear))
+    :up | :down | :tab => app.move_to_term(cursor.other_row())
     :char(' ') => app.toggle_term(cursor)
     :char('a') => app.toggle_row_of_terms(cursor)
-    :enter | :escape | :char('t') => app.mode = :browsing
+    :enter | :char('t') => app.mode = :browsing
+    :escape => app.cancel_terms()
     else => {}
   }
 }

@@ -26,7 +26,7 @@ pub fn show(app: App, columns: Size) {
     columns,
   )
 
-  if app.mode is :setting_terms(cursor) { return terms_details(app, area, cursor, columns) }
+  if app.mode is :setting_terms(cursor, _) { return terms_details(app, area, cursor, columns) }
   ui.column(height: :fixed(edge_rows + 1), () => closure_details(app, area))
 }
 

@@ -30,7 +30,7 @@ pub fn show(edit app: App) {
 fn body(app: App, columns: Size) {
   match app.mode {
     :showing_concerns(found) => pages.opening_notice(app.meeting.entries(), found)
-    :browsing | :drawing(_) | :setting_terms(_) | :renaming(_) => table_view.show(app, columns)
+    :browsing | :drawing(_) | :setting_terms(_, _) | :renaming(_) => table_view.show(app, columns)
     :comparing => compare_view.show(app.meeting, columns)
     :reading_aloud => pages.read_aloud(app.meeting.chart, app.meeting.current())
     :showing_help => pages.help()

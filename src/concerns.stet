@@ -9,6 +9,18 @@ pub type Reason = moved_landmark(Text) | new_gear(Text) | no_room(closure: Size)
 pub data Concern { position: Size, reasons: List<Reason> }
 
 pub fn find(chart: Chart, at_last_save: Survey, proposals: [Proposal]) -> List<Concern> {
+  claim every at, proposal in proposals {
+    if reasons_for(chart, at_last_save, proposal).size > 0 {
+      any concern in result { concern.position == at }
+    }
+  }
+
+  claim every concern in result {
+    concern.position < proposals.size
+      and concern.reasons.size > 0
+      and concern.reasons == reasons_for(chart, at_last_save, proposals[concern.position])
+  }
+
   var found = List<Concern>()
   for position, proposal in proposals {
     reasons = reasons_for(chart, at_last_save, proposal)
@@ -19,6 +31,27 @@ pub fn find(chart: Chart, at_last_save: Survey, proposals: [Proposal]) -> List<C
 }
 
 fn reasons_for(chart: Chart, at_last_save: Survey, proposal: Proposal) -> List<Reason> {
+  // No edge follows a landmark, and no gear is taken in, without a reason that names it.
+  claim every area in proposal.closures {
+    every edge in area.edges {
+      every mark in chart.landmarks {
+        if (mark == edge.from or mark == edge.to) and at_last_save.has_elsewhere(mark) {
+          result.has(:moved_landmark(mark.name))
+        }
+      }
+    }
+  }
+
+  claim every area in proposal.closures {
+    every name in chart.gear {
+      if area.gear.has(name) and not at_last_save.gear.has(name) { result.has(:new_gear(name)) }
+    }
+  }
+
+  claim every at, area in proposal.closures {
+    result.has(:no_room(at)) == not area.has_water(chart)
+  }
+
   var reasons = List<Reason>()
   for mark in chart.landmarks {
     if at_last_save.has_elsewhere(mark) and proposal.closures.any(area => area.uses(mark)) {

@@ -6,6 +6,17 @@ pub data Survey { gear: List<Text>, landmarks: List<SurveyedLandmark> }
 pub data SurveyedLandmark { name: Text, square: Square }
 
 pub fn of(chart: Chart) -> Survey {
+  claim result.gear == chart.gear
+
+  // Whichever landmark is moved later, and to wherever, the survey shows it.
+  claim every earlier in chart.landmarks {
+    every later: Landmark {
+      if later.name == earlier.name and later.square != earlier.square {
+        result.has_elsewhere(later)
+      }
+    }
+  }
+
   Survey {
     gear: chart.gear,
     landmarks: chart.landmarks.map(mark => SurveyedLandmark {

@@ -67,6 +67,12 @@ fn stranded(app: App, columns: Size) -> List<Text> {
 
 // The notice names the proposals that it concerns, and the title above it names the current one.
 fn named_with_notice(meeting: Meeting, found: [Concern]) -> List<Frozen<Assessed>> {
+  claim every at, entry in meeting.entries() {
+    if at == meeting.position() or any concern in found { concern.position == at } {
+      any listed in result { identical(listed, entry) }
+    }
+  }
+
   var named = List<Frozen<Assessed>>()
   for at, entry in meeting.entries() {
     if at == meeting.position() or found.any(concern => concern.position == at) {

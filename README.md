@@ -15,7 +15,8 @@ fits in 80 by 24, and a larger one shows more of the map's detail.
    The arrows move a pointer that it snaps to instead, and Space closes the other side.
 2. Press Enter to fix it. A closure is all the water on the closed side of every one of its edges,
    so `e` adds another edge to cut it down. For a bent shape, overlap two closures.
-3. Press `t` to tick the months and gear that it covers, and Enter when you're done.
+3. Press `t` to tick the months and gear that it covers, and Enter when you're done. Esc puts them
+   back as they were.
 4. Press `d` to try a change on a copy, `c` to compare the proposals side by side, and `w` for the
    words to read aloud.
 
@@ -50,6 +51,22 @@ A map is a text file like this one. Lines that begin with `//` are comments.
 - `fishes:` gives one ground of the group above it: its places, the gear, the months (or
   `all year`), and the catch in kg in each of those months.
 
+## Correcting a map
+Edges follow their landmarks. A closure that covered all of the map's gear when it was saved covers
+gear that's added later too, and one that covered only some keeps just that. The program opens on a
+notice that names each proposal concerned, with:
+- each landmark that its edges use, and that's on another square than at the last save;
+- each new kind of gear that it now covers;
+- each closure that has no room for a boat, whose edges the keys would refuse. It still counts.
+
+Enter or Esc goes on to the map. Reading the notice saves nothing, so a moved landmark or new gear
+is reported at every start until a change is saved. A closure with no room is reported until it's
+mended or removed. If a landmark or gear that a proposal uses is gone, the program won't start.
+
+A proposals file from before this notice existed can't tell what the map was. Its closures keep just
+the gear that they list, and only those with no room are reported. So open it and save a change
+before you next correct the map. Earlier versions of the program can't read it after that.
+
 ## What's proved
 These hold for any map and any closures, whenever the code returns an answer.
 
@@ -71,8 +88,9 @@ These hold for any map and any closures, whenever the code returns an answer.
 The proofs start from the map once it has been read. Reading it is only tested.
 
 **The text**
-- The banner's text has every stranded group's name, for the proposal that's shown or for each one
-  on the comparison's page.
+- The banner's text has every stranded group's name, for the proposal that's shown, for each one on
+  the comparison's page, or for each one that the opening notice names.
+- The comparison's page has the current proposal, and leaves out none that there's room for.
 - A sight line passes through both of its landmarks, and the point of the compass that's chosen for
   it leads into its closed side, within 23 degrees of straight in.
 - A closure's description has a line for each edge, with both landmarks and that point of the
@@ -94,6 +112,15 @@ directions are worded, is only tested.
 Which of those changes a key makes is only tested, as are the figures for an edge that isn't fixed
 yet.
 
+**A corrected map**
+- The gear that's worked out for a saved closure is all of today's if it had all of the map's at the
+  last save, and otherwise just what it had.
+- A proposal is listed for the notice with each landmark of its edges that has moved, each new kind
+  of gear that it covers, and just those closures that fail the keys' check for water.
+
+That the file keeps the map's gear and landmarks, that nothing else brings up the notice, and how
+it's worded, is only tested.
+
 ## What's only tested
 - **The screen.** No proof reaches it. Tests read the bars, the banner and the words back off it,
   beside the map and on each page of the comparison, for set and for random proposals. They also
@@ -103,6 +130,8 @@ yet.
   months, and on every choice of gear and every sight line of a sample map.
 - **Saving,** with a failing disk, a power cut, two programs on one file, and a file that's removed
   or replaced.
+- **Meetings with corrections in between,** on the whole program, for random moves and new gear.
+- That Esc leaves no trace of an edge, a name or ticks.
 - Snapping, refusing an edge that leaves no water, and drawing the map at any scale.
 
 ## What's checked at run time

@@ -97,7 +97,7 @@ pub fn App.fix_edge(edit self) {
   :drawing(draft) = @mode else return
   if draft.first is some(landmark) {
     @notice = "Choose a second landmark to go with {landmark.name}."
-  } else if not draft.closure().has_water(@meeting.chart) {
+  } else if not draft.closure().has_water(@meeting.chart.sea()) {
     @notice = "No water lies inside these edges. Close the other side, or choose another line."
   } else {
     @meeting.set_closures(draft.preview.proposal.closures)

@@ -1,6 +1,5 @@
 // No-fishing areas, and the proposals that are made of them.
 import ./calendar { Month }
-import ./chart { Chart }
 import ./sight { Edge, Landmark, Square }
 
 pub type Edges = List<Edge> where it.size > 0
@@ -13,8 +12,8 @@ pub data Proposal { name: Text, closures: List<Closure> = [] }
 pub fn Closure.contains(self, square: Square) -> Bool { @edges.all(edge => edge.closes(square)) }
 
 // Squares on the edges themselves aren't enough, since both sides of one line would share those.
-pub fn Closure.has_water(self, chart: Chart) -> Bool {
-  chart.sea().any(square => @edges.all(edge => edge.depth(square) > 0))
+pub fn Closure.has_water(self, sea: [Square]) -> Bool {
+  sea.any(square => @edges.all(edge => edge.depth(square) > 0))
 }
 
 pub fn Closure.uses(self, landmark: Landmark) -> Bool {

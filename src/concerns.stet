@@ -49,7 +49,7 @@ fn reasons_for(chart: Chart, at_last_save: Survey, proposal: Proposal) -> List<R
   }
 
   claim every at, area in proposal.closures {
-    result.has(:no_room(at)) == not area.has_water(chart)
+    result.has(:no_room(at)) == not area.has_water(chart.sea())
   }
 
   var reasons = List<Reason>()
@@ -65,8 +65,9 @@ fn reasons_for(chart: Chart, at_last_save: Survey, proposal: Proposal) -> List<R
     }
   }
 
+  sea = chart.sea()
   for at, area in proposal.closures {
-    if not area.has_water(chart) { reasons.push(:no_room(at)) }
+    if not area.has_water(sea) { reasons.push(:no_room(at)) }
   }
 
   reasons

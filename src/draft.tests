@@ -41,6 +41,6 @@ test "another edge cuts a closure down, and an old one can be moved" {
 
 test "edges can leave no water between them" {
   proposal = Proposal { name: "P", closures: [area("AC CA", [:may], ["nets"])] }
-  expect fresh().closure().has_water(cove())
-  expect not Draft.new_edge(cove(), proposal, 0).closure().has_water(cove())
+  expect fresh().closure().has_water(cove().sea())
+  expect not Draft.new_edge(cove(), proposal, 0).closure().has_water(cove().sea())
 }

@@ -113,9 +113,14 @@ test "a closure has room for a boat, and an edge is fixed if it leaves a whole s
   }
 }
 
-// Returns the proposals after these keys, and after each of four presses of u.
-fn way_back_after(keys: Str) -> List<List<Proposal>> {
-  List.filled_by(5, presses => proposals_after(keys + "u".repeat(presses)))
+// Returns the screen and the proposals after these keys, and after each of four presses of u.
+fn way_back_after(keys: Str) -> List<(Text, List<Proposal>)> {
+  var app = App { meeting: Meeting.new(lagoon(), plans()) }, session = ui.Session.new((80, 24))
+  List.filled_by(5, presses => {
+    session.send_keys(if presses == 0 { keys } else { "u" }, uses_alt: false)
+    screen = render(edit session, edit app)
+    (screen, app.meeting.proposals())
+  })
 }
 
 test "whatever is begun and then cancelled with Esc, it's as if it had never been" (seed: u64) {
@@ -125,12 +130,11 @@ test "whatever is begun and then cancelled with Esc, it's as if it had never bee
   tries: List<Text> = [" ", " ", "a", "b", "u", "\t", "\x1b[B", "\x1b[C", "\x1b[D"]
   earlier = List.filled_by(chance.below(4), _ => changes[chance.below(changes.size)]).join("")
   tried = List.filled_by(chance.below(8), _ => tries[chance.below(tries.size)]).join("")
-  for start in ["t", "n", "e", "m", "r"] {
-    keys = "{earlier}{start}{tried}\x1b"
 
-    // On the map, Esc only clears what the last key said.
-    expect lagoon_screen(plans(), keys) == lagoon_screen(plans(), earlier + "\x1b")
-    expect way_back_after(keys) == way_back_after(earlier)
+  // On the map, Esc only clears what the last key said.
+  untried = way_back_after("{earlier}\x1b")
+  for start in ["t", "n", "e", "m", "r"] {
+    expect way_back_after("{earlier}{start}{tried}\x1b") == untried
   }
 }
 

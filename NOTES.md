@@ -1,10 +1,7 @@
 # Notes
 
 ## Open questions
-- **If the only gear that a closure spares is taken off the map, is it then closed to "all gear"?**
-  It's read out so, since it covers all that the map has. But it was saved with only some gear, so
-  until a change is saved, it won't cover gear that's added later. This falls short of rule 7. The
-  file can't tell that case from the spared gear being renamed, where a ban would be wrong.
+None.
 
 ## Rules that must always hold
 1. Where closures overlap, no reef or seagrass is counted twice.
@@ -13,10 +10,16 @@
 4. A group that's left with no grounds in some month is always named, with the months, on the
    opening notice too.
 5. The words that are read aloud describe the same water, months and gear that the bars count.
-6. The meeting's proposals are never lost or changed without the facilitator being told.
-7. A closure that was read out as closed to all gear stays closed to all gear until she changes it.
+6. The meeting's proposals and its limit are never lost or changed without the facilitator being
+   told.
+7. A closure that was saved with all gear stays closed to all gear until she changes it, and no
+   other closure covers new gear.
 8. A saved proposal's edges and gear never change with the map without her being told which
    proposal, and why.
+9. Any group that's over the limit is named in the words and the comparison, with exactly those
+   months, and no other group is.
+10. A month shows 100% exactly when the group is named as having no grounds in it.
+11. Changing the limit never changes a proposal or a figure.
 
 ## Other rules that a user would notice
 - Nobody is stranded in a month when they don't fish anyway.
@@ -31,8 +34,22 @@
 - A group's share is the part of its own yearly catch that came from closed water. Nothing is
   assumed about where it would fish instead. The loss from each ground is rounded up to a gram, but
   not to its whole catch while any of it is open.
-- Who gives up the most goes by that share, not by weight. Groups that show the same percentage are
-  all named. Bars with exactly the same share stay in the map's order.
+- A month's share is counted and rounded in the same way, from that month's catch on all of the
+  group's grounds. A group has no share in a month when it doesn't fish.
+- Who gives up the most goes by the yearly share, not by weight. Groups that show the same
+  percentage are all named. Bars with exactly the same share stay in the map's order.
+- A group's worst months are all those that show its highest figure. A month is over the limit when
+  the figure shown is above it, so 50% isn't over 50, <1% is never over, and >99% always is.
+- The sentences on the worst months, and every list of who's over the limit, go by the worst figure
+  shown, highest first. Ties stay in the map's order.
+- The limit may be typed with spaces around it or with a % sign, and spaces alone count as an empty
+  answer. An answer that's refused stays there to be corrected. Setting the same limit is no change.
+- The limit forbids nothing, and never brings up the opening notice. If the file has a limit that
+  isn't from 1 to 99, the program refuses to start, and leaves the file alone.
+- The map's row on the limit follows an unfixed edge and the ticks. It names the first groups, as
+  many as fit whole, and counts the rest.
+- At 80 by 24 or more, the practice map keeps its place and its scale unless the banner's height
+  changes.
 - 0% and 100% mean none and all. Anything else within 1% of them shows as <1% or >99%. Other
   shares go to the nearest percent, and a half rounds up.
 - A new closure covers all year and all gear. One with no months or no gear closes nothing.
@@ -40,8 +57,9 @@
   are exactly on its edges.
 - Stranded groups are named in a banner on every screen, for each proposal that's on that screen. If
   the names need more than half of it, the banner turns a page every 4 seconds.
-- A group's name is never cut: if it doesn't fit beside its bar, it goes above it. A proposal's name
-  is cut only if it needs more than the title's row, or than five rows of the comparison.
+- A group's name is never cut: if it doesn't fit beside its bar or its months, it goes above them. A
+  proposal's name is cut only if it needs more than the title's row, or than five rows of the
+  comparison.
 - The comparison goes by pages, and fills a short last page with the proposals just before it.
 - If the groups' bars don't all fit beside the map, those that lose least are left out and counted,
   and a long list of groups that tie for giving up the most is counted too. The comparison and the

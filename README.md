@@ -52,9 +52,10 @@ A map is a text file like this one. Lines that begin with `//` are comments.
   `all year`), and the catch in kg in each of those months.
 
 ## Correcting a map
-Edges follow their landmarks. A closure that covered all of the map's gear when it was saved covers
-gear that's added later too, and one that covered only some keeps just that. The program opens on a
-notice that names each proposal concerned, with:
+Edges follow their landmarks. A closure covers new gear only if it was saved with all gear. One that
+was saved with only some keeps just that, even if the gear that it spared has since been taken off
+the map, so that it's read out as "all gear". The program opens on a notice that names each proposal
+concerned, with:
 - each landmark that its edges use, and that's on another square than at the last save;
 - each new kind of gear that it now covers;
 - each closure that has no room for a boat, whose edges the keys would refuse. It still counts.

@@ -38,6 +38,16 @@ test "a closure that spared one kind of gear still spares it under a new name" {
   expect decode(renamed, encode(cove(), [elders()])).proposals == [elders()]
 }
 
+test "a closure whose spared gear has left the map covers new gear only once it's saved again" {
+  nets_only = Chart { ..cove(), gear: ["nets"] }
+  with_lamps = Chart { ..cove(), gear: ["nets", "lamps"] }
+  saved = encode(cove(), [elders()])
+  expect decode(with_lamps, saved).proposals[0].closures[0].gear == ["nets"]
+
+  saved_again = encode(nets_only, decode(nets_only, saved).proposals)
+  expect decode(with_lamps, saved_again).proposals[0].closures[0].gear == ["nets", "lamps"]
+}
+
 test "in a file that doesn't say what the map was, a closure keeps the gear that it lists" {
   saved = `{"proposals": [{"name": "Old", "closures": [{"months": ["may"], `
     + `"edges": [{"from": "the mast", "to": "the rock"}], "gear": ["nets", "traps"]}]}]}`

@@ -15,6 +15,9 @@ pub table Month | title: Str  | short: Str {
   december      | "December"  | "Dec"
 }
 
+// One value for each month, from January to December.
+pub type ByMonth<T> = List<T> where it.size == 12
+
 pub fn whole_year() -> List<Month> { Month.all.map(month => month) }
 
 pub fn is_whole_year(months: [Month]) -> Bool { Month.all.all(month => months.has(month)) }

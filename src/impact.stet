@@ -2,7 +2,7 @@
 //
 // Everything is counted by visiting each square once and asking whether any closure covers it. No
 // figure is ever added up closure by closure, which is why overlaps aren't counted twice.
-import ./calendar { Month }
+import ./calendar { ByMonth, Month }
 import ./chart { Chart, Ground, Group, Terrain }
 import ./closure { Closure }
 import ./rules
@@ -13,9 +13,15 @@ import ./sight { Square }
 // them that are closed all year to all gear, perhaps by several closures together.
 pub data Cover { total: Size, protected: Size, fully_protected: Size }
 
-// A group's catch in a year, and the months in which all of its grounds are closed to it.
-pub data Loss { group: Text, usual_grams: Int, lost_grams: Int, stranded_months: List<Month> }
-  where usual_grams > 0 and 0 <= lost_grams <= usual_grams
+// A group's catch in a year, the months in which all of its grounds are closed to it, and the share
+// that it loses in each month when it fishes.
+pub data Loss {
+  group: Text,
+  usual_grams: Int,
+  lost_grams: Int,
+  stranded_months: List<Month>,
+  shares: ByMonth<Percent?>,
+} where usual_grams > 0 and 0 <= lost_grams <= usual_grams
 
 pub data Impact { reef: Cover, seagrass: Cover, losses: List<Loss> }
 
@@ -25,6 +31,13 @@ pub fn assess(chart: Chart, closures: [Closure]) -> Impact {
   claim result.losses.size == chart.groups.size
   claim every at in 0..chart.groups.size {
     is_right_loss(result.losses[at], chart.groups[at], closures)
+  }
+
+  // The table and the banner never disagree about who has nowhere to fish.
+  claim every loss in result.losses {
+    every month: Month {
+      (loss.share_in(month) == :nearest(100)) == loss.stranded_months.has(month)
+    }
   }
 
   Impact {
@@ -50,8 +63,22 @@ spec fn is_right_loss(loss: Loss, group: Group, closures: [Closure]) -> Bool {
     and loss.lost_grams == rules.displaced_catch(group, closures)
     and every month: Month {
       loss.stranded_months.has(month) == rules.has_no_grounds_left(group, month, closures)
+        and is_right_share(loss.share_in(month), group, month, closures)
     }
 }
+
+spec fn is_right_share(shown: Percent?, group: Group, month: Month, closures: [Closure]) -> Bool {
+  percent = shown else return not rules.fishes_in(group, month)
+  rules.fishes_in(group, month)
+    and share.is_right_percent(
+      percent,
+      rules.displaced_catch_in(group, month, closures),
+      rules.usual_catch_in(group, month),
+    )
+}
+
+// Returns none if the group doesn't fish in that month.
+pub fn Loss.share_in(self, month: Month) -> Percent? { @shares[Int(month)] }
 
 pub fn Loss.percent(self) -> Percent {
   claim share.is_right_percent(result, @lost_grams, @usual_grams)
@@ -162,19 +189,36 @@ pub fn is_closed(square: Square, month: Month, gear: Str, closures: [Closure]) -
 fn loss(group: Group, closures: [Closure]) -> Loss {
   claim is_right_loss(result, group, closures)
 
+  tallies = group.grounds.map(ground => tally(ground, closures))
   Loss {
     group: group.name,
     usual_grams: group.grounds.sum(ground => usual_grams(ground)),
-    lost_grams: group.grounds.sum(ground => lost_grams(ground, closures)),
+    lost_grams: tallies.sum(lost => lost.in_year),
     stranded_months: Month.all.filter(month => is_stranded(group, month, closures)),
+    shares: Month.all.map(month => share_in(group, month, tallies)),
   }
 }
 
 fn usual_grams(ground: Ground) -> Int { ground.monthly_catch * 1000 * ground.months.size }
 
-// This rounds up, so that no loss is ever too small to be seen, but never up to the whole catch.
-fn lost_grams(ground: Ground, closures: [Closure]) -> Int {
-  claim result == rules.displaced_from(ground, closures)
+fn usual_grams_in(ground: Ground, month: Month) -> Int {
+  if ground.months.has(month) { ground.monthly_catch * 1000 } else { 0 }
+}
+
+fn share_in(group: Group, month: Month, tallies: [Tally]) -> Percent? {
+  usual = group.grounds.sum(ground => usual_grams_in(ground, month))
+  if usual == 0 { return none }
+  share.percent(tallies.sum(lost => lost.by_month[Int(month)]), usual)
+}
+
+// The grams that are lost from one ground. The year is rounded once, so it isn't the months' sum.
+data Tally { in_year: Int, by_month: ByMonth<Int> }
+
+fn tally(ground: Ground, closures: [Closure]) -> Tally {
+  claim result.in_year == rules.displaced_from(ground, closures)
+  claim every month: Month {
+    result.by_month[Int(month)] == rules.displaced_from_in(ground, month, closures)
+  }
 
   // Most closures are nowhere near a given ground, so they're set aside once for all of its months.
   nearby = closures.filter(area => ground.squares.any(square => area.contains(square)))
@@ -185,11 +229,28 @@ fn lost_grams(ground: Ground, closures: [Closure]) -> Int {
     }
   }
 
-  closed = ground.months.sum(month => count_closed(ground, month, nearby))
-  prove closed == rules.lost_square_months(ground, closures)
+  closed = Month.all.map(month => {
+    if ground.months.has(month) { count_closed(ground, month, nearby) } else { 0 }
+  })
+
+  in_year = ground.months.sum(month => closed[Int(month)])
+  prove in_year == rules.lost_square_months(ground, closures)
+  Tally {
+    in_year: lost_grams(ground, in_year, ground.months.size),
+    by_month: closed.map(count => lost_grams(ground, count, 1)),
+  }
+}
+
+// Each square counts in `closed` once for each of this many months in which it's closed. This
+// rounds up, so that no loss is ever too small to be seen, but never up to the whole catch.
+fn lost_grams(ground: Ground, closed: Int, months: Size) -> Int {
   squares = i128(ground.squares.size)
   grams = Int((i128(ground.monthly_catch) * 1000 * closed + squares - 1) / squares)
-  if closed < squares * ground.months.size { min(grams, usual_grams(ground) - 1) } else { grams }
+  if closed < squares * months {
+    min(grams, ground.monthly_catch * 1000 * months - 1)
+  } else {
+    grams
+  }
 }
 
 fn count_closed(ground: Ground, month: Month, closures: [Closure]) -> Size {

@@ -12,8 +12,13 @@ test "with no closures, nothing is protected and nobody loses" {
   impact = assess(cove(), [])
   expect impact.reef == Cover { total: 6, protected: 0, fully_protected: 0 }
   expect impact.seagrass == Cover { total: 4, protected: 0, fully_protected: 0 }
-  expect impact.losses[0]
-    == Loss { group: "Netters", usual_grams: 800_000, lost_grams: 0, stranded_months: [] }
+  expect impact.losses[0] == Loss {
+    group: "Netters",
+    usual_grams: 800_000,
+    lost_grams: 0,
+    stranded_months: [],
+    shares: Month.all.map(month => if Int(month) < 3 { some(Percent.nearest(0)) } else { none }),
+  }
 }
 
 test "closing the west to everything takes the catch from there" {
@@ -78,6 +83,7 @@ test "a small catch from a wide ground isn't all lost while a square is still op
   chart.groups[0].grounds = [Ground.new(squares, "nets", [:may], 1)]
   loss = assess(chart, [area("AB", [:may], ["nets"])]).losses[0]
   expect loss.stranded_months == [] and loss.percent() == :over_99
+  expect loss.share_in(:may) == :over_99
 }
 
 fn hardest_hit(closures: [Closure]) -> List<Text> {
@@ -91,4 +97,49 @@ test "who gives up the most goes by share and not by weight, and ties are all na
   expect hardest_hit([area("BA", [:march], ["nets"]), area("AB", Month.all, ["traps"])])
     == ["Trappers"]
   expect hardest_hit([area("AC", Month.all, ["nets", "traps"])]) == ["Netters", "Trappers"]
+}
+
+// Returns each group's shares from January to April.
+fn first_shares(closures: [Closure]) -> List<Text> {
+  assess(cove(), closures).losses.map(loss => {
+    loss.shares[..4].map(shown => shown?.text() else "-").join(" ")
+  })
+}
+
+test "a month's share is of all that the group catches in that month" {
+  expect first_shares([area("AB", Month.all, ["nets"])]) == ["100% 25% 0% -", "0% 0% 0% 0%"]
+  expect first_shares([area("BA", [:february, :april], ["nets", "traps"])])
+    == ["0% 75% 0% -", "0% 60% 0% 60%"]
+}
+
+// Goes through the month's catch square by square, in units that every ground of the lagoon shares
+// out exactly. Returns the part that's lost, and the whole.
+fn plain_count(group: Group, month: Month, closures: [Closure]) -> (Int, Int) {
+  var lost = 0, whole = 0
+  for ground in group.grounds.filter(ground => ground.months.has(month)) {
+    for square in ground.squares {
+      units = ground.monthly_catch * 720_720 / ground.squares.size
+      whole += units
+      is_lost = closures.any(area => {
+        area.contains(square) and area.months.has(month) and area.gear.has(ground.gear)
+      })
+
+      if is_lost { lost += units }
+    }
+  }
+
+  (lost, whole)
+}
+
+test "each month shows what a plain count gives, and 100% just if it's stranded" (seed: u64) {
+  chart = samples.lagoon()
+  for proposal in samples.random_plans(seed) {
+    for at, loss in assess(chart, proposal.closures).losses {
+      for month in Month.all {
+        (lost, whole) = plain_count(chart.groups[at], month, proposal.closures)
+        expect loss.share_in(month) == if whole == 0 { none } else { share.percent(lost, whole) }
+        expect (loss.share_in(month) == :nearest(100)) == loss.stranded_months.has(month)
+      }
+    }
+  }
 }

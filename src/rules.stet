@@ -54,6 +54,30 @@ pub spec fn usual_from(ground: Ground) -> Int { ground.monthly_catch * 1000 * gr
 
 pub spec fn usual_catch(group: Group) -> Int { group.grounds.sum(ground => usual_from(ground)) }
 
+// One month's catch from a ground. It's rounded as the year's is.
+pub spec fn displaced_from_in(ground: Ground, month: Month, closures: [Closure]) -> Int {
+  if not ground.months.has(month) { return 0 }
+  lost = ground.squares.count(square => is_banned(square, month, ground.gear, closures))
+  grams = (ground.monthly_catch * 1000 * lost).ceil_div(ground.squares.size)
+  if lost < ground.squares.size { min(grams, usual_from_in(ground, month) - 1) } else { grams }
+}
+
+pub spec fn displaced_catch_in(group: Group, month: Month, closures: [Closure]) -> Int {
+  group.grounds.sum(ground => displaced_from_in(ground, month, closures))
+}
+
+pub spec fn usual_from_in(ground: Ground, month: Month) -> Int {
+  if ground.months.has(month) { ground.monthly_catch * 1000 } else { 0 }
+}
+
+pub spec fn usual_catch_in(group: Group, month: Month) -> Int {
+  group.grounds.sum(ground => usual_from_in(ground, month))
+}
+
+pub spec fn fishes_in(group: Group, month: Month) -> Bool {
+  any ground in group.grounds { ground.months.has(month) }
+}
+
 pub spec fn has_no_grounds_left(group: Group, month: Month, closures: [Closure]) -> Bool {
   (any ground in group.grounds { ground.months.has(month) }) and every ground in group.grounds {
     if ground.months.has(month) {

@@ -3,7 +3,9 @@ import random
 import ./calendar { Month }
 import ./chart { Chart }
 import ./closure { Closure, Proposal }
+import ./impact { Loss }
 import ./map_file
+import ./share
 import ./sight { Edge }
 
 // The line through A and B runs down the third column, and the one through A and C along the top.
@@ -93,6 +95,12 @@ pub fn area_on(chart: Chart, sides: Str, months: [Month], gear: [Text]) -> Closu
 
 pub fn area(sides: Str, months: [Month], gear: [Text]) -> Closure {
   area_on(cove(), sides, months, gear)
+}
+
+// A group that loses the same share in every month.
+pub fn even_loss(group: Str, lost_grams: Int, usual_grams: Int) -> Loss {
+  shares = Month.all.map(_ => some(share.percent(lost_grams, usual_grams)))
+  Loss { group, usual_grams, lost_grams, stranded_months: [], shares }
 }
 
 // Seven proposals for the lagoon. No two have the same figures or strand the same groups, and Quiet

@@ -96,11 +96,8 @@ test "the effects name who gives up the most and who is stranded" {
 // Each group catches 10 tonnes, and loses this many kg.
 fn losing(kilograms: [Int]) -> Impact {
   bare = Cover { total: 0, protected: 0, fully_protected: 0 }
-  losses = List.filled_by(kilograms.size, at => Loss {
-    group: ["Ann", "Ben", "Cy"][at],
-    usual_grams: 10_000_000,
-    lost_grams: kilograms[at] * 1000,
-    stranded_months: [],
+  losses = List.filled_by(kilograms.size, at => {
+    samples.even_loss(["Ann", "Ben", "Cy"][at], kilograms[at] * 1000, 10_000_000)
   })
 
   Impact { reef: bare, seagrass: bare, losses }

@@ -16,6 +16,7 @@ pub type Mode =
   | setting_terms(cursor: Cursor, before: Meeting)
   | renaming(Text)
   | comparing
+  | showing_months
   | reading_aloud
   | showing_help
 

@@ -2,12 +2,14 @@
 import extra/term_ui as ui
 import extra/tui { Style }
 import ./bars
+import ./hardship
 import ./meeting { Assessed, Meeting }
 import ./words
 
 const label_columns = 14
 const min_proposal_columns = 19
 const gap = 2
+const figure_columns = 4
 
 // The names don't scroll, so they have to leave room for the rest.
 const max_name_rows = 5
@@ -67,6 +69,14 @@ pub fn show(meeting: Meeting, columns: Size) {
     line("", entries.size, width, at => {
       ui.text(words.verdict(entries[at].impact), style: Style { color: :yellow })
     })
+
+    ui.label("Share displaced in the worst month", style: heading_style)
+    for number, group in meeting.chart.groups {
+      line(group.name, entries.size, width, at => {
+        figure = hardship.worst_figure(entries[at].impact.losses[number])
+        ui.label(figure.text().pad_start(figure_columns))
+      })
+    }
 
     ui.label("")
     line("Boundaries", entries.size, width, at => {

@@ -1,7 +1,7 @@
 import ./impact
 import ./listener
 import ./samples { lagoon, plans, random_plans }
-import ./screens { bars_after, lagoon_screen, unwrapped }
+import ./screens { bars_after, bay_screen, lagoon_screen, unwrapped, worst_after }
 
 test "each bar is beside its own name, and under its own proposal's" {
   rows = lagoon_screen(plans(), "c").lines().map(line => line.trim_suffix("┃").trim_end())
@@ -33,6 +33,7 @@ test "on any page, each column has the figures of the proposal that heads it" (s
       expect bars_after(screen, "Seagrass")[column].shows_cover(effects.seagrass)
       for loss in effects.losses {
         expect bars_after(screen, loss.group)[column].shows_loss(loss)
+        expect worst_after(screen, loss.group)[column] == hardship.worst_figure(loss).text()
       }
     }
   }
@@ -41,7 +42,7 @@ test "on any page, each column has the figures of the proposal that heads it" (s
 test "each column describes its own proposal's closures, and names who gives up most" (seed: u64) {
   proposals = random_plans(seed)
   screen = lagoon_screen(proposals, "c" + "\x1b[D".repeat(Int(seed % 2)), (99, 140))
-  below_bars = screen.lines().split_where(line => line.starts_with("Liners   "))[1]
+  below_bars = (screen.cut_text("\nLiners   ").1 else panic("there are no bars")).lines()[1..]
   shown = screens.compared(screen, proposals)
   width = 84 / shown.size
   for column, proposal in shown {
@@ -67,4 +68,10 @@ test "only the last page is filled out, with the proposals just before it, in th
   (count, at, first) = each((2, 1, 0), (4, 2, 0), (4, 3, 1), (5, 3, 2), (7, 5, 3), (7, 6, 4))
   screen = lagoon_screen(plans()[..count], "c" + "\x1b[C".repeat(at))
   expect screens.compared(screen, plans()) == plans()[first..count].first_items(3)
+}
+
+test "each group's worst figure is under each proposal" {
+  screen = bay_screen("naf\rpnbd\rc")
+  expect samples.kelapa_bay().groups.map(group => worst_after(screen, group.name).join(" "))
+    == ["97% 0%", "0% 0%", "0% 11%", "60% 0%", "0% 11%"]
 }

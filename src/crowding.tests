@@ -151,6 +151,7 @@ test "however full the screen is, it has NOT SAVED, what a key did, and the hint
     ("rQuiet\r", "New name: Quiet"),
     ("c", "Enter back to the map"),
     ("w", "Enter back to the map"),
+    ("h", "Enter back to the map"),
     ("?", "Enter back to the map"),
   ] {
     screen = unsaved_screen(chart, keys, size)

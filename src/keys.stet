@@ -17,6 +17,7 @@ pub fn hints(mode: Mode) -> List<(Str, Str)> {
       ("p", "new proposal"),
       ("c", "compare"),
       ("w", "words"),
+      ("h", "hardest months"),
       ("g", "grounds"),
       ("s", "season"),
       ("u", "undo"),
@@ -42,8 +43,10 @@ pub fn hints(mode: Mode) -> List<(Str, Str)> {
     :comparing | :reading_aloud => [
       ("←→", "choose a proposal"),
       ("↑↓", "scroll"),
+      ("h", "hardest months"),
       ("Enter", "back to the map"),
     ]
+    :showing_months => [("←→", "choose a proposal"), ("↑↓", "scroll"), ("Enter", "back to the map")]
   }
 }
 
@@ -76,7 +79,7 @@ fn press(edit app: App, key: Key) {
     }
     :setting_terms(cursor, _) => while_setting_terms(edit app, copy cursor, key)
     :renaming(_) => if key is :escape { app.mode = :browsing }
-    :comparing | :reading_aloud => while_reviewing(edit app, key)
+    :comparing | :showing_months | :reading_aloud => while_reviewing(edit app, key)
     :showing_help => app.mode = :browsing
   }
 }
@@ -100,6 +103,7 @@ fn while_browsing(edit app: App, key: Key) {
     :char('X') => app.remove_proposal()
     :char('c') => app.mode = :comparing
     :char('w') => app.mode = :reading_aloud
+    :char('h') => app.mode = :showing_months
     :char('?') => app.mode = :showing_help
     :char('g') => app.show_next_group()
     :char('s') => app.show_next_month()
@@ -145,6 +149,7 @@ fn while_reviewing(edit app: App, key: Key) {
     :right => app.turn(1)
     :char('c') => app.mode = :comparing
     :char('w') => app.mode = :reading_aloud
+    :char('h') => app.mode = :showing_months
     :enter | :escape => app.mode = :browsing
     :char('q') => ui.quit()
     else => {}

@@ -24,6 +24,7 @@ const help_text = """
     ← →        Turn to another proposal
     c          Compare the proposals side by side
     w          Show this proposal in words, to read aloud
+    h          Show this proposal month by month, to find the hardest months
   At the table
     g          Show the next group's grounds on the map
     s          Show the next month on the map. The bars stay on the whole year
@@ -60,5 +61,10 @@ pub fn read_aloud(chart: Chart, entry: Assessed) {
     }
 
     ui.text(words.describe_impact(entry.impact).join("\n"))
+    paragraph(words.describe_worst_months(entry.impact))
   }))
+}
+
+fn paragraph(sentences: [Text]) {
+  if not sentences.is_empty() { ui.text(sentences.join("\n")) }
 }

@@ -1,7 +1,8 @@
 import ./impact
 import ./listener
 import ./samples { lagoon, plans, random_plans }
-import ./screens { bars_after, lagoon_screen, unwrapped }
+import ./screens { bars_after, bay_screen, lagoon_screen, unwrapped }
+import ./calendar { Month }
 
 test "a proposal is read closure by closure, and then what it would do" {
   screen = lagoon_screen(plans(), "w", (120, 40))
@@ -67,4 +68,37 @@ test "words that don't fit are reached by scrolling, and the next proposal start
   expect not lagoon_screen(plans(), "w").contains("Liners would have nowhere to fish")
   expect lagoon_screen(plans(), to_the_end).contains("Liners would have nowhere to fish")
   expect lagoon_screen(plans(), to_the_end + "\x1b[C", (80, 10)).contains("Quiet has 1 closure.")
+}
+
+test "each group that loses anything has its worst months read out, beside its yearly share" {
+  spoken = unwrapped(bay_screen("ndg \reaf \rw", (80, 50)))
+  expect spoken.contains(
+    "At worst, Hand liners would give up 94% of a month's catch, "
+      + "from the start of December to the end of March."
+  )
+  expect spoken.contains("Hand liners would give up 19% of their catch")
+  expect spoken.count("At worst") == 4 and not spoken.contains("At worst, Spear divers")
+  expect not spoken.contains("limit")
+
+  expect unwrapped(bay_screen("naf\rpnbd\rw", (80, 50))).contains(
+    "At worst, Spear divers would give up 11% of a month's catch, "
+      + "from the start of June to the end of August."
+  )
+}
+
+test "a listener hears each group's highest figure in the table, and all its months" (seed: u64) {
+  proposals = random_plans(seed)
+  spoken = unwrapped(lagoon_screen(proposals, "w", (80, 80)))
+  table = lagoon_screen(proposals, "h")
+  for group in lagoon().groups {
+    row = screens.months_after(table, group.name)
+    worst = row.max_by(figure => screens.value_of(figure)) else panic("the row is empty")
+    sentence = spoken.cut_text("At worst, {group.name} would give up ").1
+    expect (sentence is none) == (worst == "0%")
+    if sentence is some(rest) {
+      season = rest.strip_prefix("{worst} of a month's catch, ") else panic("{rest}")
+      expect listener.months(season.cut('.').0)
+        == Month.all.filter(month => row[Int(month)] == worst)
+    }
+  }
 }

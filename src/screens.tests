@@ -30,6 +30,11 @@ pub fn lagoon_screen(proposals: [Proposal], keys: Str, size: (Int, Int) = (80, 2
   screen_on(lagoon(), proposals, keys, size)
 }
 
+// The practice map with no proposals, as the tickets' cases begin.
+pub fn bay_screen(keys: Str, size: (Int, Int) = (80, 24)) -> Text {
+  screen_on(samples.kelapa_bay(), [], keys, size)
+}
+
 // Returns what a row has in `count` columns, from `first` on.
 pub fn cells(row: Str, first: Size, count: Size) -> Text {
   all = row.char_list()
@@ -41,7 +46,7 @@ pub data Bar { solid: Size, shaded: Size, length: Size, percent: Text }
 
 // Returns the bars that are to the right of this label, from left to right.
 pub fn bars_after(screen: Str, label: Str) -> List<Bar> {
-  [words] = screen.lines().filter_map(line => {
+  [words] = screen.cut_text(worst_heading).0.lines().filter_map(line => {
     found = (try line.trim_suffix("┃").cut_text("{label} ").1).words().list()
     if found.get(1) is some(second) and second.ends_with("%") { found } else { none }
   }) else panic("there isn't exactly one row of bars for {label}")
@@ -52,6 +57,16 @@ pub fn bars_after(screen: Str, label: Str) -> List<Bar> {
     length: pair[0].char_count(),
     percent: pair[1],
   })
+}
+
+const worst_heading = "Share displaced in the worst month"
+
+// Returns a group's worst figures in the comparison, from left to right.
+pub fn worst_after(screen: Str, group: Str) -> List<Text> {
+  rows = screen.cut_text(worst_heading).1 else panic("there are no worst figures")
+  row = rows.lines().filter_map(line => line.strip_prefix("{group} ")).first()
+    else panic("{group} has no worst figures")
+  row.words().filter(word => word.ends_with("%")).map(word => "{word}")
 }
 
 pub fn Bar.shows_cover(self, cover: Cover) -> Bool {
@@ -66,6 +81,24 @@ fn Bar.shows(self, solid: Int, part: Int, whole: Int) -> Bool {
   @solid == share.scaled(solid, whole, @length)
     and @solid + @shaded == share.scaled(part, whole, @length)
     and @percent == share.percent(part, whole).text()
+}
+
+// Returns a group's twelve figures in the table of months, each with any mark that it has.
+pub fn months_after(screen: Str, group: Str) -> List<Text> {
+  table = screen.cut_text("month's catch displaced").1 else panic("there's no table")
+  rest = table.replace("!", "! ").words().list().join(" ").cut_text("{group} ").1
+    else panic("{group} has no row")
+  rest.words().list().first_items(12).map(figure => "{figure}")
+}
+
+// Reads a figure of that table as a number, which is below 0 for a month with no share.
+pub fn value_of(figure: Str) -> F64 {
+  match figure.trim_suffix("!") {
+    "-" => -1.0
+    "<1%" => 0.5
+    ">99%" => 99.5
+    else => figure.trim_chars(ascii_set("%!")).to_float() else panic("`{figure}` isn't a figure")
+  }
 }
 
 // Returns the proposals whose names head the comparison's columns, from left to right.

@@ -55,6 +55,17 @@ pub spec fn is_right_percent(shown: Percent, part: Int, whole: Int) -> Bool {
   }
 }
 
+// A number that's higher for a higher figure. <1% comes between 0% and 1%, and so on.
+pub fn Percent.height(self) -> Int {
+  claim result == rank(self)
+
+  match self {
+    :under_one => 1
+    :nearest(number) => number * 2
+    :over_99 => 199
+  }
+}
+
 // Puts percentages in order, by counting in halves.
 pub spec fn rank(shown: Percent) -> Int {
   match shown {

@@ -7,6 +7,7 @@ import ./compare_view
 import ./concerns { Concern }
 import ./keys
 import ./meeting { Assessed, Meeting }
+import ./months_view
 import ./pages
 import ./table_view
 
@@ -32,6 +33,7 @@ fn body(app: App, columns: Size) {
     :showing_concerns(found) => pages.opening_notice(app.meeting.entries(), found)
     :browsing | :drawing(_) | :setting_terms(_, _) | :renaming(_) => table_view.show(app, columns)
     :comparing => compare_view.show(app.meeting, columns)
+    :showing_months => months_view.show(app.meeting.current().impact, columns)
     :reading_aloud => pages.read_aloud(app.meeting.chart, app.meeting.current())
     :showing_help => pages.help()
   }

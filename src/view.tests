@@ -120,7 +120,7 @@ test "every other screen's banner has the current proposal's groups and months" 
   proposals = random_plans(seed)
   at = Int(seed % 5) % proposals.size
   named = stranded_by(proposals[at])
-  for keys in ["", "gs", "m", "t", "r", "w", "?"] {
+  for keys in ["", "gs", "m", "t", "r", "w", "h", "?"] {
     expect banner_of(lagoon_screen(proposals, "\x1b[C".repeat(at) + keys))
       == if named == "" { all_clear } else { "NO GROUNDS LEFT: {named}" }
   }
@@ -128,7 +128,7 @@ test "every other screen's banner has the current proposal's groups and months" 
 
 test "on a small screen, the banner's pages add up to all of it, whatever is below" {
   var app = App { meeting: Meeting.new(lagoon(), plans()) }, session = ui.Session.new((20, 4))
-  session.send_keys(each("", "t", "w", "?"))
+  session.send_keys(each("", "t", "w", "h", "?"))
   var seen = ""
   for _ in 0..3 {
     seen.add(" " + render(edit session, edit app).lines()[..2].join(" "))
@@ -160,7 +160,7 @@ test "? lists the keys" {
 test "stranded groups are named on every screen, even a small one" {
   var app = App { meeting: Meeting.new(cove(), []) }
   var session = ui.Session.new(each((24, 8), (40, 6), (80, 2), (80, 24), (200, 60)))
-  session.send_keys("nac\r" + each("", "m", "t", "r", "c", "w", "?", "\x7f"))
+  session.send_keys("nac\r" + each("", "m", "t", "r", "c", "w", "h", "?", "\x7f"))
   screen = render(edit session, edit app)
   expect screen.replace("\n", " ")
     .words()
@@ -172,14 +172,14 @@ test "stranded groups are named on every screen, even a small one" {
 test "a failed save is told on every screen" {
   var app = App { meeting: Meeting.new(lagoon(), plans()), save_problem: "the disk is full" }
   var session = ui.Session.new((80, 24))
-  session.send_keys(each("", "n", "t", "r", "c", "w", "?", "x"))
+  session.send_keys(each("", "n", "t", "r", "c", "w", "h", "?", "x"))
   expect render(edit session, edit app).contains("NOT SAVED: the disk is full")
 }
 
 test "no screen crashes for lack of room" {
   var app = App { meeting: Meeting.new(cove(), []) }
   var session = ui.Session.new((each(0, 1, 2, 15), each(0, 1, 5)))
-  session.send_keys("nac\r" + each("", "m", "t", "r", "c", "w", "?"))
+  session.send_keys("nac\r" + each("", "m", "t", "r", "c", "w", "h", "?"))
   _ = render(edit session, edit app)
   expect app.meeting.closures().size == 1
 }
@@ -187,6 +187,7 @@ test "no screen crashes for lack of room" {
 const key_choices: List<Text> = [
   "n", "e", "m", "t", "x", "p", "d", "r", "X", "c", "w", "g", "s", "u", "?", "a", "b", " ", "\r",
   "\t", "\x1b", "\x7f", "\x1b[A", "\x1b[B", "\x1b[C", "\x1b[D", "\x1b[Z", "nab\r", "nca\r", "ebc\r",
+  "h",
 ]
 
 test "whatever is pressed, the figures are current and the stranded are named" (choices: [u8; 30]) {

@@ -2,6 +2,7 @@
 import ./calendar { Month }
 import ./chart { Chart }
 import ./closure { Closure }
+import ./hardship
 import ./impact { Cover, Impact, Loss }
 import ./share
 import ./sight { Edge, Square }
@@ -114,4 +115,14 @@ pub fn verdict(effects: Impact) -> Text {
   } else {
     "{list(names)} would give up the most."
   }
+}
+
+// Returns a sentence for each group that loses anything.
+pub fn describe_worst_months(effects: Impact) -> List<Text> {
+  hardship.ranked(effects).filter(loss => loss.lost_grams > 0).map(loss => at_worst(loss))
+}
+
+fn at_worst(loss: Loss) -> Text {
+  season = months(hardship.worst_months(loss))
+  "At worst, {loss.group} would give up {hardship.worst_figure(loss)} of a month's catch, {season}."
 }

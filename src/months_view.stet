@@ -1,0 +1,50 @@
+// A proposal by months: the share of each month's catch that each group gives up.
+import extra/term_ui as ui
+import extra/tui { Run, Style }
+import ./calendar { Month }
+import ./impact { Impact, Loss }
+
+// Room for ">99%" and a space. A month gets one more column if there's room.
+const min_month_columns = 5
+
+const heading_style = Style { bold: true }
+
+data Widths { name: Size, month: Size }
+
+// The months come first, since a name that doesn't fit beside them can go above them.
+fn Widths.fit(losses: [Loss], columns: Size) -> Widths {
+  room = max(columns - 1, 0)  // One column is left for the scroll bar.
+  longest = losses.map(loss => tui.display_width(loss.group)).max() else 0
+  name = min(longest + 1, max(room - 12 * min_month_columns, 0))
+  Widths { name, month: ((room - name) / 12).clamp(min_month_columns, min_month_columns + 1) }
+}
+
+pub fn show(effects: Impact, columns: Size) {
+  widths = Widths.fit(effects.losses, columns)
+  ui.label("Share of each month's catch displaced (- when they don't fish)", style: heading_style)
+  row("", widths, month => cell(month.short, widths, heading_style))
+  ui.scroll("months", () => {
+    for loss in effects.losses {
+      row(
+        loss.group,
+        widths,
+        month => cell(loss.share_in(month)?.text() else "-", widths, Style {}),
+      )
+    }
+  })
+}
+
+fn cell(figure: Str, widths: Widths, style: Style) -> Run {
+  Run { text: figure.pad_start(widths.month - 1) + " ", style }
+}
+
+fn row(name: Str, widths: Widths, cell_for: fn(Month) -> Run) {
+  var label = " ".repeat(widths.name)
+  if tui.display_width(name) < widths.name {
+    label = name + " ".repeat(widths.name - tui.display_width(name))
+  } else if not name.is_empty() {
+    ui.text(name)
+  }
+
+  ui.styled_text([Run { text: label }] + Month.all.map(month => cell_for(month)), wraps: false)
+}

@@ -4,6 +4,7 @@ import ./chart { Group }
 import ./closure { Closure }
 import ./concerns { Concern }
 import ./draft { Draft, Slot }
+import ./limit
 import ./meeting { Assessed, Meeting }
 import ./survey { Survey }
 import ./terms { Cursor }
@@ -15,6 +16,7 @@ pub type Mode =
   // Each tick changes the meeting at once, so Esc needs it as it was before them.
   | setting_terms(cursor: Cursor, before: Meeting)
   | renaming(Text)
+  | setting_limit(Text)
   | comparing
   | showing_months
   | reading_aloud
@@ -177,6 +179,18 @@ pub fn App.finish_renaming(edit self) {
   } else {
     @notice = "A proposal needs a name of its own."
   }
+}
+
+pub fn App.finish_setting_limit(edit self) {
+  :setting_limit(typed) = @mode else return
+  chosen = limit.parse(typed) catch e {
+    @notice = e.reason
+    return
+  }
+
+  @meeting.set_limit(chosen)
+  @mode = :browsing
+  @notice.clear()
 }
 
 pub fn App.undo(edit self) {

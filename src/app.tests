@@ -2,6 +2,7 @@
 import random
 import extra/term_ui as ui
 import ./closure { Proposal }
+import ./limit { Limit }
 import ./samples { area_on, lagoon, plans }
 import ./screens { lagoon_screen, render }
 import ./sight { Square }
@@ -58,7 +59,8 @@ test "undo turns to the proposal that it changes, and says so" {
 
 test "looking changes nothing, and nor does an edge or a name that's given up" {
   looks = each("gs\t\x1b[B\x1b[C", "c\x1b[CxXw\x1b[DxXu\r", "?x", "t\t\x1b[C\r")
-  expect proposals_after(looks + each("", "nab\x1b", "ecd\x1b", "m \x1b", "rxX\x1b")) == plans()
+  expect proposals_after(looks + each("", "nab\x1b", "ecd\x1b", "m \x1b", "rxX\x1b", "lxX\x1b"))
+    == plans()
 }
 
 test "the comparison highlights the current proposal, which is the one that Enter goes back to" {
@@ -126,14 +128,14 @@ fn way_back_after(keys: Str) -> List<(Text, List<Proposal>)> {
 test "whatever is begun and then cancelled with Esc, it's as if it had never been" (seed: u64) {
   set_time_limit(120s)
   var chance = random.new(seed)
-  changes: List<Text> = ["\t", "\x1b[C", "d", "u", "nab\r", "t \r", "t\tat", "t \x1b"]
-  tries: List<Text> = [" ", " ", "a", "b", "u", "\t", "\x1b[B", "\x1b[C", "\x1b[D"]
+  changes: List<Text> = ["\t", "\x1b[C", "d", "u", "nab\r", "t \r", "t\tat", "t \x1b", "l40\r"]
+  tries: List<Text> = [" ", " ", "5", "a", "b", "u", "\t", "\x1b[B", "\x1b[C", "\x1b[D"]
   earlier = List.filled_by(chance.below(4), _ => changes[chance.below(changes.size)]).join("")
   tried = List.filled_by(chance.below(8), _ => tries[chance.below(tries.size)]).join("")
 
   // On the map, Esc only clears what the last key said.
   untried = way_back_after("{earlier}\x1b")
-  for start in ["t", "n", "e", "m", "r"] {
+  for start in ["t", "n", "e", "m", "r", "l"] {
     expect way_back_after("{earlier}{start}{tried}\x1b") == untried
   }
 }
@@ -143,4 +145,33 @@ test "Enter and t keep the ticks, which u takes back one at a time" {
   expect proposals_after(ticked)[0].closures[0].months == Month.all[2..]
   expect proposals_after(ticked + "u")[0].closures[0].months == Month.all[1..]
   expect proposals_after(ticked + "uu") == plans()
+}
+
+// Returns the limit and the number of closures, after these keys on the practice map.
+fn limit_and_closures_after(keys: Str) -> (Limit?, Size) {
+  var app = App { meeting: Meeting.new(samples.kelapa_bay(), []) }
+  var session = ui.Session.new((80, 24))
+  session.send_keys(keys, uses_alt: false)
+  _ = render(edit session, edit app)
+  (app.meeting.limit(), app.meeting.closures().size)
+}
+
+test "an answer that isn't a limit is refused with the reason, and changes nothing" {
+  refused = "l50\rl" + each("0", "100", "12.5", "half") + "\r"
+  expect screens.bay_screen(refused).contains("The limit has to be")
+  expect limit_and_closures_after(refused) == (50, 0)
+  expect limit_and_closures_after(refused + "\x1bu") == (none, 0)
+  expect screens.bay_screen(refused + "\x7f".repeat(4) + "50\r") == screens.bay_screen("l50\r")
+}
+
+test "u takes back each change to the limit in its turn, and the same limit is no change" {
+  keys = "l\rl50\rl50\rnaf\rl\r"
+  expect List.filled_by(4, presses => limit_and_closures_after(keys + "u".repeat(presses)))
+    == [(none, 1), (50, 1), (50, 0), (none, 0)]
+  expect screens.bay_screen(keys + "uuuu").contains("There's nothing to undo.")
+}
+
+test "one limit serves every proposal, whatever becomes of them" {
+  expect limit_and_closures_after("naf\rl50\r" + each("p", "d", "X", "x", "rA\r", "t \x1b")).0 == 50
+  expect proposals_after("l50\rl7\r" + each("", "l\r", "u")) == plans()
 }

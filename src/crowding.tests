@@ -149,6 +149,7 @@ test "however full the screen is, it has NOT SAVED, what a key did, and the hint
     ("n~", "No landmark is marked ~."),
     ("t", "Enter done"),
     ("rQuiet\r", "New name: Quiet"),
+    ("l0\r", "The limit has to be from 1 to 99."),
     ("c", "Enter back to the map"),
     ("w", "Enter back to the map"),
     ("h", "Enter back to the map"),

@@ -18,6 +18,7 @@ pub fn hints(mode: Mode) -> List<(Str, Str)> {
       ("c", "compare"),
       ("w", "words"),
       ("h", "hardest months"),
+      ("l", "limit"),
       ("g", "grounds"),
       ("s", "season"),
       ("u", "undo"),
@@ -39,6 +40,7 @@ pub fn hints(mode: Mode) -> List<(Str, Str)> {
       ("Esc", "cancel"),
     ]
     :renaming(_) => [("Enter", "rename"), ("Esc", "cancel")]
+    :setting_limit(_) => [("Enter", "set it, or remove it if this is empty"), ("Esc", "cancel")]
     :showing_help => [("↑↓", "scroll"), ("Enter", "back to the map")]
     :comparing | :reading_aloud => [
       ("←→", "choose a proposal"),
@@ -78,7 +80,7 @@ fn press(edit app: App, key: Key) {
       else => app.notice = while_drawing(edit draft, app.meeting.chart, key) else ""
     }
     :setting_terms(cursor, _) => while_setting_terms(edit app, copy cursor, key)
-    :renaming(_) => if key is :escape { app.mode = :browsing }
+    :renaming(_) | :setting_limit(_) => if key is :escape { app.mode = :browsing }
     :comparing | :showing_months | :reading_aloud => while_reviewing(edit app, key)
     :showing_help => app.mode = :browsing
   }
@@ -104,6 +106,7 @@ fn while_browsing(edit app: App, key: Key) {
     :char('c') => app.mode = :comparing
     :char('w') => app.mode = :reading_aloud
     :char('h') => app.mode = :showing_months
+    :char('l') => app.mode = :setting_limit("")
     :char('?') => app.mode = :showing_help
     :char('g') => app.show_next_group()
     :char('s') => app.show_next_month()

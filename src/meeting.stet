@@ -1,8 +1,10 @@
-// The proposals on the table, each with its impact, and the way back through every change.
+// The proposals on the table, each with its impact, the limit that they're held to, and the way
+// back through every change.
 import unicode
 import ./chart { Chart }
 import ./closure { Closure, Proposal }
 import ./impact { Impact }
+import ./limit { Limit }
 
 // Only `new` can make one, so the figures always belong to the proposal.
 pub type Assessed { pub readonly proposal: Proposal, pub readonly impact: Impact }
@@ -18,7 +20,7 @@ pub spec fn is_current(entry: Assessed, chart: Chart) -> Bool {
   entry.impact == impact.assess(chart, entry.proposal.closures)
 }
 
-type Table { entries: List<Frozen<Assessed>>, at: Size } where at < entries.size
+type Table { entries: List<Frozen<Assessed>>, at: Size, limit: Limit? } where at < entries.size
 
 pub type Meeting { pub readonly chart: Frozen<Chart>, now: Table, past: List<Frozen<Table>> = [] }
   // No proposal's figures are ever stale, even after an undo.
@@ -27,19 +29,26 @@ pub type Meeting { pub readonly chart: Frozen<Chart>, now: Table, past: List<Fro
     every entry in before.entries { is_current(entry, @chart) }
   }
 
-  // Every change to the proposals can be taken back, and none uses up an earlier way back.
+  // Every change to the proposals or the limit can be taken back, and none uses up an earlier way
+  // back.
   claim every method except [undo] {
-    (identical(@now.entries, old @now.entries) and identical(@past, old @past))
+    (identical(@now.entries, old @now.entries)
+        and @now.limit == old @now.limit
+        and identical(@past, old @past))
       or identical(@past, old @past + [Frozen.of(old @now)])
   }
 
+  // No change to the proposals touches the limit.
+  claim every method except [undo, set_limit, change] { @now.limit == old @now.limit }
+
 // There's always a proposal to draw on, so a new meeting begins with a blank one.
-pub fn Meeting.new(take chart: Chart, proposals: [Proposal]) -> Meeting {
+pub fn Meeting.new(take chart: Chart, proposals: [Proposal], limit: Limit? = none) -> Meeting {
+  claim result.limit() == limit
   claim if proposals.size > 0 { result.proposals() == proposals }
 
   var entries = proposals.map(proposal => Frozen.of(Assessed.new(chart, proposal)))
   if entries.is_empty() { entries.push(blank(chart, "Proposal 1")) }
-  Meeting { chart: Frozen.of(chart), now: Table { entries, at: 0 } }
+  Meeting { chart: Frozen.of(chart), now: Table { entries, at: 0, limit } }
 }
 
 fn blank(chart: Chart, name: Str) -> Frozen<Assessed> {
@@ -55,6 +64,8 @@ pub fn Meeting.current(self) -> Frozen<Assessed> { @now.entries[@now.at] }
 pub fn Meeting.closures(self) -> List<Closure> { @current().proposal.closures }
 
 pub fn Meeting.proposals(self) -> List<Proposal> { @now.entries.map(entry => entry.proposal) }
+
+pub fn Meeting.limit(self) -> Limit? { @now.limit }
 
 // Moves to a neighboring proposal, and around from the last to the first.
 pub fn Meeting.turn(edit self, step: Int) {
@@ -99,7 +110,7 @@ pub fn Meeting.add(edit self, take closures: List<Closure>) {
   var entries = @now.entries
   entries.push(Frozen.of(Assessed.new(@chart, Proposal { name: @unused_name(), closures })))
   at = entries.size - 1
-  @change(Table { entries, at })
+  @change(Table { entries, at, limit: @now.limit })
 }
 
 pub fn Meeting.remove_current(edit self) {
@@ -111,7 +122,17 @@ pub fn Meeting.remove_current(edit self) {
   _ = entries.remove(@now.at)
   if entries.is_empty() { entries.push(blank(@chart, "Proposal 1")) }
   at = min(@now.at, entries.size - 1)
-  @change(Table { entries, at })
+  @change(Table { entries, at, limit: @now.limit })
+}
+
+pub fn Meeting.set_limit(edit self, limit: Limit?) {
+  claim @limit() == limit
+  claim if limit == old @now.limit { identical(self, old self) }
+
+  // Each entry is a proposal with all of its figures.
+  claim identical(@now.entries, old @now.entries) and @now.at == old @now.at
+
+  if limit != @now.limit { @change(Table { ..@now, limit }) }
 }
 
 // Takes back the last change, and turns to the proposal that it was made in. Returns false if there
@@ -141,7 +162,7 @@ fn Meeting.revise(edit self, take proposal: Proposal) {
   if proposal == @current().proposal { return }
   var entries = @now.entries
   entries[@now.at] = Frozen.of(Assessed.new(@chart, proposal))
-  @change(Table { entries, at: @now.at })
+  @change(Table { entries, at: @now.at, limit: @now.limit })
 }
 
 fn Meeting.change(edit self, take next: Table) {

@@ -26,7 +26,7 @@ test "removing the only proposal leaves a blank one" {
   expect names(meeting) == ["Proposal 1"]
 }
 
-type Step = turn | draw | clear | rename(Text) | duplicate | remove | undo
+type Step = turn | draw | clear | rename(Text) | duplicate | remove | set_limit(Limit?) | undo
 
 test "the figures stay current, and undo leads back to the start" (steps: List<Step>) {
   start = [Proposal { name: "Elders", closures: [area("AB", [:january], ["nets"])] }]
@@ -39,6 +39,7 @@ test "the figures stay current, and undo leads back to the start" (steps: List<S
       :rename(name) => _ = meeting.rename(name)
       :duplicate => meeting.add(meeting.closures())
       :remove => meeting.remove_current()
+      :set_limit(most) => meeting.set_limit(most)
       :undo => _ = meeting.undo()
     }
 
@@ -46,5 +47,5 @@ test "the figures stay current, and undo leads back to the start" (steps: List<S
   }
 
   while meeting.undo() {}
-  expect meeting.proposals() == start
+  expect meeting.proposals() == start and meeting.limit() is none
 }

@@ -3,11 +3,14 @@ import extra/term_ui as ui
 import extra/tui { Run, Style }
 import ./calendar { Month }
 import ./impact { Impact, Loss }
+import ./limit { Limit }
+import ./share { Percent }
 
-// Room for ">99%" and a space. A month gets one more column if there's room.
+// Room for ">99%" and its mark. A month gets one more column if there's room.
 const min_month_columns = 5
 
 const heading_style = Style { bold: true }
+const over_style = Style { color: :red, bold: true }
 
 data Widths { name: Size, month: Size }
 
@@ -19,24 +22,28 @@ fn Widths.fit(losses: [Loss], columns: Size) -> Widths {
   Widths { name, month: ((room - name) / 12).clamp(min_month_columns, min_month_columns + 1) }
 }
 
-pub fn show(effects: Impact, columns: Size) {
+pub fn show(effects: Impact, agreed: Limit?, columns: Size) {
   widths = Widths.fit(effects.losses, columns)
   ui.label("Share of each month's catch displaced (- when they don't fish)", style: heading_style)
-  row("", widths, month => cell(month.short, widths, heading_style))
+  if agreed is some(most) { ui.label("Months over the {most}% limit are marked with !") }
+  row("", widths, month => Run { text: cell(month.short, " ", widths), style: heading_style })
   ui.scroll("months", () => {
     for loss in effects.losses {
-      row(
-        loss.group,
-        widths,
-        month => cell(loss.share_in(month)?.text() else "-", widths, Style {}),
-      )
+      row(loss.group, widths, month => share_cell(loss.share_in(month), agreed, widths))
     }
   })
 }
 
-fn cell(figure: Str, widths: Widths, style: Style) -> Run {
-  Run { text: figure.pad_start(widths.month - 1) + " ", style }
+fn share_cell(shown: Percent?, agreed: Limit?, widths: Widths) -> Run {
+  figure = shown?.text() else "-"
+  if agreed is some(most) and limit.is_over(shown, most) {
+    Run { text: cell(figure, "!", widths), style: over_style }
+  } else {
+    Run { text: cell(figure, " ", widths) }
+  }
 }
+
+fn cell(figure: Str, mark: Str, widths: Widths) -> Text { (figure + mark).pad_start(widths.month) }
 
 fn row(name: Str, widths: Widths, cell_for: fn(Month) -> Run) {
   var label = " ".repeat(widths.name)

@@ -47,9 +47,11 @@ test "h is reached from the map, the comparison and the words, and has the compa
   expect lagoon_screen(plans(), "h" + key) == lagoon_screen(plans(), "c" + key)
 }
 
-test "h is in the hints and the help" {
+test "h and l are in the hints and the help" {
   expect bay_screen(each("", "c", "w")).contains("h hardest months")
   expect bay_screen("?").contains("h          Show this proposal month by month")
+  expect bay_screen("").contains("l limit")
+  expect bay_screen("?").contains("l          Set or remove the limit")
 }
 
 test "each whole name is reached by scrolling, with its figures and the heading" (seed: u64) {
@@ -72,5 +74,38 @@ test "each whole name is reached by scrolling, with its figures and the heading"
   for loss in impact.assess(chart, quiet.closures).losses {
     figures = loss.shares.map(shown => shown?.text() else "-").join(" ")
     expect views.any(screen => screen.words().list().join(" ").contains("{loss.group} {figures}"))
+  }
+}
+
+test "the table states the limit, and marks just the months that are over it" {
+  screen = bay_screen("ndg \reaf \rl50\rh")
+  expect screen.contains("Months over the 50% limit are marked with !")
+  expect months_after(screen, "Net crews") == year("54%!", "Apr-Oct", "94%!")
+  expect months_after(screen, "Hand liners") == year("0%", "Apr-Nov", "94%!")
+  expect screen.count("%!") == 16 and screen.count("!") == 17
+}
+
+test "a share that's a little above the limit, and shows as the limit, isn't marked" {
+  expect months_after(bay_screen("nce\rl50\rh"), "Gleaners") == year("50%", "Apr-Oct", "84%!")
+}
+
+test ">99% and 100% are over the highest limit, and the banner names the months that show 100%" {
+  screen = bay_screen("ndg \rl99\rh")
+  expect months_after(screen, "Gleaners") == year("100%!", "Nov-Mar", ">99%!")
+  expect months_after(screen, "Trap setters") == year("100%!", "Oct-Apr", "57%")
+  expect screen.count("%!") == 19
+  expect screen.starts_with("NO GROUNDS LEFT: Gleaners (Nov-Mar), Trap setters (Oct-Apr)")
+}
+
+test "any limit leaves the figures as they were, and marks those above it" (
+  seed: u64,
+  most: Limit,
+) {
+  proposals = random_plans(seed)
+  (plain, marked) = (lagoon_screen(proposals, "h"), lagoon_screen(proposals, "l{most}\rh"))
+  for group in lagoon().groups {
+    expect months_after(marked, group.name) == months_after(plain, group.name).map(figure => {
+      if screens.value_of(figure) > F64(most) { figure + "!" } else { figure }
+    })
   }
 }

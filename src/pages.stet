@@ -26,6 +26,7 @@ const help_text = """
     w          Show this proposal in words, to read aloud
     h          Show this proposal month by month, to find the hardest months
   At the table
+    l          Set or remove the limit on what anyone may lose in a month
     g          Show the next group's grounds on the map
     s          Show the next month on the map. The bars stay on the whole year
     u          Undo the last change

@@ -21,6 +21,7 @@ pub fn show(edit app: App) {
       // Unlike a column, this never grows to fit its content, so the footer keeps its rows.
       ui.with_size((_, _) => body(app, columns))
       if app.mode is :renaming(_) { name_input(edit app) }
+      if app.mode is :setting_limit(_) { limit_input(edit app) }
       footer(app, columns)
     })
   })
@@ -31,9 +32,11 @@ pub fn show(edit app: App) {
 fn body(app: App, columns: Size) {
   match app.mode {
     :showing_concerns(found) => pages.opening_notice(app.meeting.entries(), found)
-    :browsing | :drawing(_) | :setting_terms(_, _) | :renaming(_) => table_view.show(app, columns)
+    :browsing | :drawing(_) | :setting_terms(_, _) | :renaming(_) | :setting_limit(_) => {
+      table_view.show(app, columns)
+    }
     :comparing => compare_view.show(app.meeting, columns)
-    :showing_months => months_view.show(app.meeting.current().impact, columns)
+    :showing_months => months_view.show(app.meeting.current().impact, app.meeting.limit(), columns)
     :reading_aloud => pages.read_aloud(app.meeting.chart, app.meeting.current())
     :showing_help => pages.help()
   }
@@ -90,6 +93,15 @@ fn name_input(edit app: App) {
     ui.label("New name: ")
     if edit app.mode is :renaming(name) and ui.text_input("name", edit name) {
       app.finish_renaming()
+    }
+  })
+}
+
+fn limit_input(edit app: App) {
+  ui.row(() => {
+    ui.label("Limit on a month's loss, from 1 to 99%: ")
+    if edit app.mode is :setting_limit(typed) and ui.text_input("limit", edit typed) {
+      app.finish_setting_limit()
     }
   })
 }

@@ -120,7 +120,7 @@ test "every other screen's banner has the current proposal's groups and months" 
   proposals = random_plans(seed)
   at = Int(seed % 5) % proposals.size
   named = stranded_by(proposals[at])
-  for keys in ["", "gs", "m", "t", "r", "w", "h", "?"] {
+  for keys in ["", "gs", "m", "t", "r", "l", "w", "h", "?"] {
     expect banner_of(lagoon_screen(proposals, "\x1b[C".repeat(at) + keys))
       == if named == "" { all_clear } else { "NO GROUNDS LEFT: {named}" }
   }
@@ -160,7 +160,7 @@ test "? lists the keys" {
 test "stranded groups are named on every screen, even a small one" {
   var app = App { meeting: Meeting.new(cove(), []) }
   var session = ui.Session.new(each((24, 8), (40, 6), (80, 2), (80, 24), (200, 60)))
-  session.send_keys("nac\r" + each("", "m", "t", "r", "c", "w", "h", "?", "\x7f"))
+  session.send_keys("nac\r" + each("", "m", "t", "r", "l", "c", "w", "h", "?", "\x7f"))
   screen = render(edit session, edit app)
   expect screen.replace("\n", " ")
     .words()
@@ -172,14 +172,14 @@ test "stranded groups are named on every screen, even a small one" {
 test "a failed save is told on every screen" {
   var app = App { meeting: Meeting.new(lagoon(), plans()), save_problem: "the disk is full" }
   var session = ui.Session.new((80, 24))
-  session.send_keys(each("", "n", "t", "r", "c", "w", "h", "?", "x"))
+  session.send_keys(each("", "n", "t", "r", "l", "c", "w", "h", "?", "x"))
   expect render(edit session, edit app).contains("NOT SAVED: the disk is full")
 }
 
 test "no screen crashes for lack of room" {
   var app = App { meeting: Meeting.new(cove(), []) }
   var session = ui.Session.new((each(0, 1, 2, 15), each(0, 1, 5)))
-  session.send_keys("nac\r" + each("", "m", "t", "r", "c", "w", "h", "?"))
+  session.send_keys("nac\r" + each("", "l50\r") + each("", "m", "t", "r", "l", "c", "w", "h", "?"))
   _ = render(edit session, edit app)
   expect app.meeting.closures().size == 1
 }
@@ -187,7 +187,7 @@ test "no screen crashes for lack of room" {
 const key_choices: List<Text> = [
   "n", "e", "m", "t", "x", "p", "d", "r", "X", "c", "w", "g", "s", "u", "?", "a", "b", " ", "\r",
   "\t", "\x1b", "\x7f", "\x1b[A", "\x1b[B", "\x1b[C", "\x1b[D", "\x1b[Z", "nab\r", "nca\r", "ebc\r",
-  "h",
+  "h", "l", "l50\r",
 ]
 
 test "whatever is pressed, the figures are current and the stranded are named" (choices: [u8; 30]) {

@@ -10,6 +10,7 @@ import extra/term_ui as ui
 import ./app { App }
 import ./chart { Chart }
 import ./closure { Proposal }
+import ./limit { Limit }
 import ./map_file
 import ./meeting { Meeting }
 import ./proposals_file
@@ -23,8 +24,15 @@ Options is cli.Cli { map as "MAP", proposals as "PROPOSALS" }
 
 type Failure { message: Text }
 
+// What the meeting can change in the file.
+data Work { proposals: List<Proposal>, limit: Limit? }
+
+fn Work.of(meeting: Meeting) -> Work {
+  Work { proposals: meeting.proposals(), limit: meeting.limit() }
+}
+
 // `saved` is none when the file can't be relied on, because a save has failed or has been lost.
-type State { app: App, file: Storage, saved: List<Proposal>? }
+type State { app: App, file: Storage, saved: Work? }
 
 const save_interval = 200ms
 
@@ -48,17 +56,17 @@ fn load(options: Options) -> State {
     fail Failure { message: "can't read the proposals: {e.message}" }
   }
 
-  app = App.new(Meeting.new(chart, found.proposals), found.at_last_save)
-  State { saved: app.meeting.proposals(), app, file }
+  app = App.new(Meeting.new(chart, found.proposals, found.limit), found.at_last_save)
+  State { saved: Work.of(app.meeting), app, file }
 }
 
-fn State.has_changes(self) -> Bool { @saved != @app.meeting.proposals() }
+fn State.has_changes(self) -> Bool { @saved != Work.of(@app.meeting) }
 
 fn State.save(edit self) {
-  proposals = @app.meeting.proposals()
+  work = Work.of(@app.meeting)
   @saved = none
-  @file.save(@app.meeting.chart, proposals)
-  @saved = proposals
+  @file.save(@app.meeting.chart, work.proposals, work.limit)
+  @saved = work
 }
 
 // The meeting goes on after a save fails or is lost, and the save is tried again.
@@ -90,7 +98,8 @@ fn run_on_screen(edit state: State) -> ui.Ending {
 fn save_or_print(edit state: State) {
   if not state.has_changes() and not state.file.has_lost_a_save() { return }
   state.save() catch e {
-    Console.print(proposals_file.encode(state.app.meeting.chart, state.app.meeting.proposals()))
+    meeting = state.app.meeting
+    Console.print(proposals_file.encode(meeting.chart, meeting.proposals(), meeting.limit()))
     fail Failure { message: "can't save the proposals, so they're printed above: {e.reason}" }
   }
 }

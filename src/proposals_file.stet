@@ -4,11 +4,12 @@ import json { Json }
 import ./calendar { Month }
 import ./chart { Chart }
 import ./closure { Closure, Proposal }
+import ./limit { Limit }
 import ./sight { Edge, Landmark }
 import ./survey { Survey }
 
-// Older files have no `map`.
-data SavedFile { proposals: List<SavedProposal>, map: Survey? = none }
+// Older files have no `map` and no `limit`.
+data SavedFile { proposals: List<SavedProposal>, map: Survey? = none, limit: Limit? = none }
 data SavedProposal { name: Text, closures: List<SavedClosure> }
 data SavedClosure { edges: List<SavedEdge>, months: List<Month>, gear: List<Text> }
 
@@ -17,12 +18,12 @@ data SavedEdge { from: Text, to: Text }
 
 SavedFile is Json { is_saved = true }
 
-// The proposals as they lie on today's map, and the map as it was.
-pub data Contents { proposals: List<Proposal>, at_last_save: Survey }
+// The proposals as they lie on today's map, the meeting's limit, and the map as it was.
+pub data Contents { proposals: List<Proposal>, limit: Limit?, at_last_save: Survey }
 
 pub data Unreadable { message: Text }
 
-pub fn encode(chart: Chart, proposals: [Proposal]) -> Text {
+pub fn encode(chart: Chart, proposals: [Proposal], limit: Limit? = none) -> Text {
   saved = proposals.map(proposal => SavedProposal {
     name: proposal.name,
     closures: proposal.closures.map(area => SavedClosure {
@@ -32,7 +33,7 @@ pub fn encode(chart: Chart, proposals: [Proposal]) -> Text {
     }),
   })
 
-  json.pretty(json.encode(SavedFile { proposals: saved, map: survey.of(chart) })) + "\n"
+  json.pretty(json.encode(SavedFile { proposals: saved, map: survey.of(chart), limit })) + "\n"
 }
 
 // Anything that doesn't fit the map is refused, since dropping it would change what was proposed.
@@ -49,7 +50,7 @@ pub fn decode(chart: Chart, contents: [u8]) -> Contents {
     Proposal { name: proposal.name, closures }
   })
 
-  Contents { proposals, at_last_save }
+  Contents { proposals, limit: saved.limit, at_last_save }
 }
 
 fn restore_closure(chart: Chart, at_last_save: Survey, saved: SavedClosure) -> Closure {

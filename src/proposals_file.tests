@@ -71,3 +71,19 @@ test "what doesn't fit the map is refused" {
     == "P: a closure has no edges"
   expect complaint(each("", "shopping list", saved.replace("may", "smarch"))) != "accepted"
 }
+
+test "any limit is read back, and changes nothing else" (most: Limit?) {
+  expect decode(lagoon(), encode(lagoon(), plans(), most))
+    == Contents { ..decode(lagoon(), encode(lagoon(), plans())), limit: most }
+}
+
+test "an older file has no limit" { expect decode(cove(), `{"proposals": []}`).limit is none }
+
+test "a limit that couldn't have been set is refused" {
+  expect complaint(`{"proposals": [], "limit": ` + each("0", "100", "12.5", `"half"`) + "}")
+    .contains("limit")
+}
+
+test "a file with no limit doesn't mention one, so the version before can still read it" {
+  expect not encode(cove(), [elders()]).contains("limit")
+}

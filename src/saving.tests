@@ -2,6 +2,7 @@
 import server/scenarios {
   HostProcess, main_host, power_loss, read_file, set_disk_fault, wait, write_file,
 }
+import ./limit { Limit }
 import ./machine { press, quit, screen_of }
 import ./main
 import ./proposals_file
@@ -200,5 +201,51 @@ test "Esc takes ticks back off the screen and out of the file, and leaves none t
 
     press(table, "u")
     expect screen_of(table).contains("There are no closures yet.")
+  })
+}
+
+fn limit_in(contents: Str) -> Limit? { proposals_file.decode(samples.cove(), contents).limit }
+
+test "setting, removing or undoing the limit outlasts a power cut half a second later" {
+  (keys, expected) = each(("l7\r", some(7)), ("l\r", none), ("u", none), ("l\rl0\r\x1bu", some(50)))
+  on_a_machine(() => {
+    table = start_table()
+    press(table, "l50\r")
+    press(table, keys)
+    power_loss()
+    expect read_file("cove.json") is some(contents) and limit_in(contents) == expected
+  })
+}
+
+test "a limit is kept through a later meeting that only changes the proposals" {
+  on_a_machine(() => {
+    for keys in ["l50\r", "nab\r"] {
+      table = start_table()
+      table.type_text(keys)
+      expect quit(table) == 0
+    }
+
+    expect read_file("cove.json") is some(contents) and limit_in(contents) == 50
+  })
+}
+
+test "a limit that can't be saved is told of, and printed at the end" {
+  on_a_machine(() => {
+    table = start_table()
+    set_disk_fault(each(:full, :error))
+    press(table, "l50\r")
+    expect screen_of(table).contains("NOT SAVED")
+    expect quit(table) == 1 and table.stdout().contains(`"limit": 50`)
+  })
+}
+
+test "of two tables that set a limit in one file, the second is told, and the first's is kept" {
+  on_a_machine(() => {
+    (ann, ben) = (start_table(), start_table())
+    press(ann, "l50\r")
+    press(ben, "l60\r")
+    expect screen_of(ben).contains("NOT SAVED: another program has changed the proposals file")
+    expect quit(ben) == 1 and ben.stdout().contains(`"limit": 60`)
+    expect quit(ann) == 0 and read_file("cove.json") is some(contents) and limit_in(contents) == 50
   })
 }

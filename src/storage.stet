@@ -2,6 +2,7 @@
 import io
 import ./chart { Chart }
 import ./closure { Proposal }
+import ./limit { Limit }
 import ./proposals_file { Contents, Unreadable }
 import ./survey
 
@@ -19,7 +20,7 @@ pub data NotSaved { reason: Text }
 pub fn open(take path: Path, chart: Chart) -> (Storage, Contents) {
   contents = io.read(path) catch e {
     if e.reason is not :missing { fail Unreadable { message: "{e}" } }
-    nothing = Contents { proposals: [], at_last_save: survey.of(chart) }
+    nothing = Contents { proposals: [], limit: none, at_last_save: survey.of(chart) }
     return (Storage { path, own_contents: [] }, nothing)
   }
 
@@ -27,8 +28,8 @@ pub fn open(take path: Path, chart: Chart) -> (Storage, Contents) {
   (Storage { path, own_contents: [contents] }, found)
 }
 
-pub fn Storage.save(edit self, chart: Chart, proposals: [Proposal]) {
-  contents = proposals_file.encode(chart, proposals).into_bytes()
+pub fn Storage.save(edit self, chart: Chart, proposals: [Proposal], limit: Limit? = none) {
+  contents = proposals_file.encode(chart, proposals, limit).into_bytes()
   @own_contents.push_unique(contents)
   io.update(@path, wait: 1s, found => {
     if found is some(existing) and not @own_contents.any(own => own == existing) {

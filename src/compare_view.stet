@@ -3,6 +3,7 @@ import extra/term_ui as ui
 import extra/tui { Style }
 import ./bars
 import ./hardship
+import ./limit_row
 import ./meeting { Assessed, Meeting }
 import ./words
 
@@ -69,6 +70,11 @@ pub fn show(meeting: Meeting, columns: Size) {
     line("", entries.size, width, at => {
       ui.text(words.verdict(entries[at].impact), style: Style { color: :yellow })
     })
+
+    // This comes before the worst figures, so that a small screen has it without scrolling.
+    if meeting.limit() is some(most) {
+      line("", entries.size, width, at => limit_row.show_in_full(entries[at].impact, most))
+    }
 
     ui.label("Share displaced in the worst month", style: heading_style)
     for number, group in meeting.chart.groups {

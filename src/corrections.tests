@@ -247,3 +247,21 @@ test "a closure with no room still counts, and is reported until it's mended or 
     expect next_notice() is none
   })
 }
+
+test "the limit is there at the next start, holds a corrected catch to it, and brings no notice" {
+  on_the_practice_map(() => {
+    hold_meeting("l50\r")
+    table = start_table()
+    expect screens.limit_row_of(screen_of(table)) == "Nobody is over the 50% limit."
+    press(table, "naf\r")
+    expect quit(table) == 0
+
+    correct_map("Apr-Oct; 120", "Apr-Oct; 20")
+    later = start_table()
+    expect notice_on(later) is none
+    expect screens.limit_row_of(screen_of(later))
+      == "Over the 50% limit: Gleaners (all year), Trap setters (Oct-Apr)"
+    press(later, "h")
+    expect screens.months_after(screen_of(later), "Gleaners")[3..10].all(figure => figure == "87%!")
+  })
+}

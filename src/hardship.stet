@@ -1,7 +1,8 @@
-// The hardest months. All of this goes by the figures as they're shown, so that the meeting can
-// check it against the table.
+// The hardest months, and who's over the limit in them. All of this goes by the figures as they're
+// shown, so that the meeting can check it against the table.
 import ./calendar { Month }
 import ./impact { Impact, Loss }
+import ./limit { Limit }
 import ./share { Percent }
 
 pub fn worst_figure(loss: Loss) -> Percent {
@@ -36,4 +37,34 @@ pub fn ranked(effects: Impact) -> List<Loss> {
 
 spec fn has_a_harder_month(one: Loss, another: Loss) -> Bool {
   share.rank(worst_figure(one)) > share.rank(worst_figure(another))
+}
+
+pub fn months_over(loss: Loss, most: Limit) -> List<Month> {
+  claim every month: Month {
+    result.has(month) == limit.is_above(loss.share_in(month), most)
+  }
+
+  // No limit is so high that it passes a month with nowhere to fish, or so low that it faults one
+  // with no loss.
+  claim every month: Month {
+    (if loss.share_in(month) == :nearest(100) { result.has(month) })
+      and (if loss.share_in(month) == :nearest(0) { not result.has(month) })
+  }
+
+  Month.all.filter(month => limit.is_over(loss.share_in(month), most))
+}
+
+pub spec fn is_ever_over(loss: Loss, most: Int) -> Bool {
+  any month in Month.all { limit.is_above(loss.share_in(month), most) }
+}
+
+pub fn groups_over(effects: Impact, most: Limit) -> List<Loss> {
+  claim every loss in effects.losses {
+    if is_ever_over(loss, most) { result.has(loss) }
+  }
+
+  claim every loss in result { effects.losses.has(loss) and is_ever_over(loss, most) }
+  claim result == ranked(effects).filter(loss => is_ever_over(loss, most))
+
+  ranked(effects).filter(loss => not months_over(loss, most).is_empty())
 }

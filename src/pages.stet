@@ -3,6 +3,7 @@ import extra/term_ui as ui
 import extra/tui { Style }
 import ./chart { Chart }
 import ./concerns { Concern }
+import ./limit { Limit }
 import ./meeting { Assessed }
 import ./words
 
@@ -48,7 +49,7 @@ pub fn opening_notice(entries: [Frozen<Assessed>], found: [Concern]) {
   }))
 }
 
-pub fn read_aloud(chart: Chart, entry: Assessed) {
+pub fn read_aloud(chart: Chart, entry: Assessed, agreed: Limit?) {
   closures = entry.proposal.closures
 
   // Each proposal has its own name here, so that the next one is read from its top.
@@ -63,6 +64,7 @@ pub fn read_aloud(chart: Chart, entry: Assessed) {
 
     ui.text(words.describe_impact(entry.impact).join("\n"))
     paragraph(words.describe_worst_months(entry.impact))
+    if agreed is some(most) { paragraph(words.describe_limit(entry.impact, most)) }
   }))
 }
 

@@ -125,6 +125,13 @@ pub fn stranded_by(proposal: Proposal) -> Text {
     .join(", ")
 }
 
+// Returns the row of the map's screen that says who's over the limit.
+pub fn limit_row_of(screen: Str) -> Text? {
+  row = screen.lines()
+    .first_where(line => line.starts_with("Over the") or line.starts_with("Nobody is"))
+  "{(try row).trim_end()}"
+}
+
 // Returns what the opening notice says, or none if this is another screen.
 pub fn notice_in(screen: Str) -> Text? {
   text = unwrapped(screen)

@@ -7,6 +7,7 @@ import ./calendar { Month }
 import ./chart_view { Layers }
 import ./closure { Closure }
 import ./draft { Draft }
+import ./limit_row
 import ./terms { Cursor }
 import ./words
 
@@ -19,6 +20,10 @@ pub fn show(app: App, columns: Size) {
     map(app)
     ui.column(width: :fixed(bar_columns), () => bars.show(app.shown().impact, bar_columns))
   })
+
+  if app.meeting.limit() is some(most) {
+    limit_row.show_on_one_row(app.shown().impact, most, columns)
+  }
 
   if app.mode is :drawing(draft) { return drawing_details(app, draft, columns) }
   area = app.closure() else return details(

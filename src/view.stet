@@ -37,7 +37,8 @@ fn body(app: App, columns: Size) {
     }
     :comparing => compare_view.show(app.meeting, columns)
     :showing_months => months_view.show(app.meeting.current().impact, app.meeting.limit(), columns)
-    :reading_aloud => pages.read_aloud(app.meeting.chart, app.meeting.current())
+    :reading_aloud =>
+      pages.read_aloud(app.meeting.chart, app.meeting.current(), app.meeting.limit())
     :showing_help => pages.help()
   }
 }

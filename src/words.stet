@@ -4,6 +4,7 @@ import ./chart { Chart }
 import ./closure { Closure }
 import ./hardship
 import ./impact { Cover, Impact, Loss }
+import ./limit { Limit }
 import ./share
 import ./sight { Edge, Square }
 
@@ -125,4 +126,34 @@ pub fn describe_worst_months(effects: Impact) -> List<Text> {
 fn at_worst(loss: Loss) -> Text {
   season = months(hardship.worst_months(loss))
   "At worst, {loss.group} would give up {hardship.worst_figure(loss)} of a month's catch, {season}."
+}
+
+pub fn describe_limit(effects: Impact, most: Limit) -> List<Text> {
+  claim every loss in effects.losses {
+    if hardship.is_ever_over(loss, most) { result.has(over_the_limit(loss, most)) }
+  }
+
+  // Nobody else is named.
+  claim if any loss in effects.losses { hardship.is_ever_over(loss, most) } {
+    every line in result {
+      any loss in effects.losses {
+        hardship.is_ever_over(loss, most) and line == over_the_limit(loss, most)
+      }
+    }
+  } else {
+    result == ["Nobody would be over the limit of {most}% in any month."]
+  }
+
+  over = hardship.groups_over(effects, most)
+  if over.is_empty() {
+    return ["Nobody would be over the limit of {most}% in any month."]
+  }
+
+  over.map(loss => over_the_limit(loss, most))
+}
+
+fn over_the_limit(loss: Loss, most: Limit) -> Text {
+  claim result.starts_with(loss.group) and result.contains(months(hardship.months_over(loss, most)))
+
+  "{loss.group} would be over the limit of {most}% {months(hardship.months_over(loss, most))}."
 }

@@ -49,7 +49,8 @@ None.
 - The map's row on the limit follows an unfixed edge and the ticks. It names the first groups, as
   many as fit whole, and counts the rest.
 - At 80 by 24 or more, the practice map keeps its place and its scale unless the banner's height
-  changes.
+  changes. The list of edges gives up rows to a notice. Only NOT SAVED, or a notice of several
+  rows, can need more room than that leaves.
 - 0% and 100% mean none and all. Anything else within 1% of them shows as <1% or >99%. Other
   shares go to the nearest percent, and a half rounds up.
 - A new closure covers all year and all gear. One with no months or no gear closes nothing.

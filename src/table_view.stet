@@ -11,34 +11,47 @@ import ./limit_row
 import ./terms { Cursor }
 import ./words
 
-const edge_rows = 3
+// A closure's heading and three of its edges.
+const detail_rows = 4
+
 const selected_style = Style { color: :yellow, bold: true }
 
-pub fn show(app: App, columns: Size) {
+// `usual_rows` is what `rows` is when only the map's own hints are below. The map is sized by that,
+// with a row to spare for the limit or a notice, so that it holds still as those come and go.
+pub fn show(app: App, columns: Size, rows: Size, usual_rows: Int) {
+  map_rows = max(usual_rows - detail_rows - 1, 0)
   bar_columns = min(max(columns / 3, 34), columns / 2)
   ui.row(height: :fill, gap: 1, () => {
-    map(app)
+    ui.with_size((_, room) => map(app, min(map_rows, room)))
     ui.column(width: :fixed(bar_columns), () => bars.show(app.shown().impact, bar_columns))
   })
 
+  var rows_left = rows - map_rows
   if app.meeting.limit() is some(most) {
     limit_row.show_on_one_row(app.shown().impact, most, columns)
+    rows_left -= 1
   }
 
-  if app.mode is :drawing(draft) { return drawing_details(app, draft, columns) }
+  // The details give way before the map does, but keep room for a heading and the selected edge.
+  height = rows_left.clamp(2, detail_rows)
+  if app.mode is :drawing(draft) { return details(drawing_details(app, draft), columns, height) }
   area = app.closure() else return details(
     [[Run { text: "There are no closures yet. Press n to draw one." }]],
     columns,
+    height,
   )
 
-  if app.mode is :setting_terms(cursor, _) { return terms_details(app, area, cursor, columns) }
-  ui.column(height: :fixed(edge_rows + 1), () => closure_details(app, area))
+  if app.mode is :setting_terms(cursor, _) {
+    return details(terms_details(app, area, cursor), columns, height)
+  }
+
+  ui.column(height: :fixed(height), () => closure_details(app, area, height - 1))
 }
 
-fn map(app: App) {
+fn map(app: App, rows: Size) {
   season = app.shown_month?.title else "All year"
   group = app.group()
-  ui.column(width: :fill, () => {
+  ui.column(height: :fixed(rows), () => {
     ui.label(if group is some(shown) { "{season}: grounds of {shown.name}" } else { "{season}" })
     ui.canvas((edit frame) => chart_view.draw(edit frame, app.meeting.chart, layers(app)))
     ui.styled_text(chart_view.legend(group is not none), wraps: false)
@@ -67,7 +80,7 @@ fn closure_heading(app: App, area: Closure) -> Run {
   Run { text: "Closure {place}: {covered}", style: Style { bold: true } }
 }
 
-fn closure_details(app: App, area: Closure) {
+fn closure_details(app: App, area: Closure, edge_rows: Size) {
   ui.styled_text([closure_heading(app, area)], wraps: false)
 
   first = max(app.slot.edge + 1 - edge_rows, 0)
@@ -80,7 +93,7 @@ fn closure_details(app: App, area: Closure) {
   }
 }
 
-fn drawing_details(app: App, draft: Draft, columns: Size) {
+fn drawing_details(app: App, draft: Draft) -> List<List<Run>> {
   status = if draft.first is some(landmark) {
     "From {landmark.name} to which landmark?"
   } else {
@@ -88,10 +101,10 @@ fn drawing_details(app: App, draft: Draft, columns: Size) {
   }
 
   key = app.meeting.chart.landmarks.map(mark => "{mark.key}\u{a0}{mark.name}").join("   ")
-  details([[Run { text: status, style: selected_style }], [Run { text: key }]], columns)
+  [[Run { text: status, style: selected_style }], [Run { text: key }]]
 }
 
-fn terms_details(app: App, area: Closure, cursor: Cursor, columns: Size) {
+fn terms_details(app: App, area: Closure, cursor: Cursor) -> List<List<Run>> {
   months = Month.all.flat_map(month => {
     box(month.short, area.months.has(month), cursor == :month(month))
   })
@@ -101,7 +114,7 @@ fn terms_details(app: App, area: Closure, cursor: Cursor, columns: Size) {
     gear.append(box(name, area.gear.has(name), cursor == :gear(at)))
   }
 
-  details([[closure_heading(app, area)], months, gear], columns)
+  [[closure_heading(app, area)], months, gear]
 }
 
 fn box(title: Str, is_ticked: Bool, has_cursor: Bool) -> List<Run> {
@@ -109,10 +122,10 @@ fn box(title: Str, is_ticked: Bool, has_cursor: Bool) -> List<Run> {
   [Run { text: "{if is_ticked { "■" } else { "□" }}\u{a0}{title}", style }, Run { text: " " }]
 }
 
-// This is as tall as a closure's details if that's enough, so that the map keeps its size.
-fn details(paragraphs: [List<Run>], columns: Size) {
+// This is taller than `height` only if it has to be.
+fn details(paragraphs: [List<Run>], columns: Size, height: Size) {
   rows = paragraphs.sum(runs => tui.wrap(runs, columns).size)
-  ui.column(height: :fixed(max(rows, edge_rows + 1)), () => {
+  ui.column(height: :fixed(max(rows, height)), () => {
     for runs in paragraphs { ui.styled_text(runs) }
   })
 }

@@ -54,7 +54,7 @@ test "the ticked boxes are the closure's months and gear" {
 // Returns what's drawn for each square of one row of the lagoon, which has four columns and two
 // rows of characters for each square on a screen of this size.
 fn map_row(keys: Str, row: Size) -> Text {
-  line = lagoon_screen(plans(), keys).lines()[3 + row * 2].char_list()
+  line = lagoon_screen(plans(), keys, (80, 25)).lines()[3 + row * 2].char_list()
   List.filled_by(10, column => "{line[column * 4 + 3]}").join("")
 }
 
@@ -64,12 +64,15 @@ test "the map shows every closure that's in season, and the chosen group's groun
   expect map_row("gg", 4) == `░*"///oooo`
 }
 
-test "the map follows an edge before it's fixed" { expect map_row("sssm ", 2) == `░** •""//░` }
+test "the map follows an edge before it's fixed" {
+  expect map_row("sssm ", 2) == `░** /""//░`
+  expect screens.cells(lagoon_screen(plans(), "sssm ", (80, 25)).lines()[7], 18, 1) == "•"
+}
 
 test "all of the selected closure's edges are on the map, and the selected one stands out" {
   // Its first edge runs down the map through A and B, and its second across it through C and D.
   for (keys, down, across) in [("\t", "•", "·"), ("\t\x1b[B", "·", "•")] {
-    rows = lagoon_screen(plans(), keys).lines()
+    rows = lagoon_screen(plans(), keys, (80, 25)).lines()
     expect screens.cells(rows[5], 18, 1) == down
     expect screens.cells(rows[9], 0, 18) == across.repeat(18)
   }

@@ -1,7 +1,7 @@
 // The whole screen: the banner, the title, what the mode shows, and the hints.
 import extra/term_ui as ui
 import extra/tui { Run, Style }
-import ./app { App }
+import ./app { App, Mode }
 import ./banner
 import ./compare_view
 import ./concerns { Concern }
@@ -15,11 +15,12 @@ import ./table_view
 pub fn show(edit app: App) {
   ui.with_size((columns, rows) => {
     banner.show(stranded(app, columns), columns, rows)
-    ui.column(height: :fill, () => {
+    ui.with_size((_, below_banner) => {
       ui.label(title(app, columns), style: Style { reverse: true, bold: true })
+      usual_rows = below_banner - 1 - hint_rows(:browsing, columns).size
 
       // Unlike a column, this never grows to fit its content, so the footer keeps its rows.
-      ui.with_size((_, _) => body(app, columns))
+      ui.with_size((_, body_rows) => body(app, columns, body_rows, usual_rows))
       if app.mode is :renaming(_) { name_input(edit app) }
       if app.mode is :setting_limit(_) { limit_input(edit app) }
       footer(app, columns)
@@ -29,11 +30,11 @@ pub fn show(edit app: App) {
   keys.listen(edit app)
 }
 
-fn body(app: App, columns: Size) {
+fn body(app: App, columns: Size, rows: Size, usual_rows: Int) {
   match app.mode {
     :showing_concerns(found) => pages.opening_notice(app.meeting.entries(), found)
     :browsing | :drawing(_) | :setting_terms(_, _) | :renaming(_) | :setting_limit(_) => {
-      table_view.show(app, columns)
+      table_view.show(app, columns, rows, usual_rows)
     }
     :comparing => compare_view.show(app.meeting, columns)
     :showing_months => months_view.show(app.meeting.current().impact, app.meeting.limit(), columns)
@@ -125,17 +126,19 @@ fn footer(app: App, columns: Size) {
     ui.text(app.notice, style: Style { color: :yellow, bold: true })
   }
 
-  var line = List<Run>()
-  for (key, action) in keys.hints(app.mode) {
+  for line in hint_rows(app.mode, columns) { ui.styled_text(line, wraps: false) }
+}
+
+fn hint_rows(mode: Mode, columns: Size) -> List<List<Run>> {
+  var rows = List<List<Run>>(), line = List<Run>()
+  for (key, action) in keys.hints(mode) {
     hint = [Run { text: key, style: Style { color: :cyan, bold: true } }, Run { text: " {action}" }]
-    if tui.row_width(line) + tui.row_width(hint) > columns {
-      ui.styled_text(replace(edit line, []), wraps: false)
-    }
+    if tui.row_width(line) + tui.row_width(hint) > columns { rows.push(replace(edit line, [])) }
 
     line.extend(hint)
     line.push(Run { text: "  " })
   }
 
   _ = line.pop()
-  ui.styled_text(line, wraps: false)
+  rows + [line]
 }

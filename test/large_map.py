@@ -68,11 +68,14 @@ hold_meeting([
     ("a", "which"),
     ("b", "Closing"),
     ("\r", "Closure"),
+    ("l1\r", "limit:"),
     ("c", "Plan1"),
+    ("h", "marked"),
     ("w", "closures."),
 ])
 
 assert len(json.loads(Path("ocean.json").read_text())["proposals"][0]["closures"]) == 13
+assert json.loads(Path("ocean.json").read_text())["limit"] == 1
 
 # This map has a new kind of gear, and its landmarks are drawn afresh.
 GEAR.append("lamps")

@@ -6,13 +6,18 @@ import ./limit { Limit }
 import ./share { Percent }
 
 pub fn worst_figure(loss: Loss) -> Percent {
-  claim any month in Month.all { loss.share_in(month) == result }
+  claim never panics
+  claim result == :nearest(0) or any month in Month.all { loss.share_in(month) == result }
   claim every month: Month {
     if loss.share_in(month) is some(shown) { share.rank(shown) <= share.rank(result) }
   }
 
-  Month.all.filter_map(month => loss.share_in(month)).max_by(shown => shown.height())
-    else panic("every group fishes in some month")
+  var worst = Percent.nearest(0)
+  for month in Month.all {
+    if loss.share_in(month) is some(shown) and shown.height() > worst.height() { worst = shown }
+  }
+
+  worst
 }
 
 pub fn worst_months(loss: Loss) -> List<Month> {

@@ -34,11 +34,7 @@ pub fn assess(chart: Chart, closures: [Closure]) -> Impact {
   }
 
   // The table and the banner never disagree about who has nowhere to fish.
-  claim every loss in result.losses {
-    every month: Month {
-      (loss.share_in(month) == :nearest(100)) == loss.stranded_months.has(month)
-    }
-  }
+  claim every loss in result.losses { is_whole_just_when_stranded(loss) }
 
   Impact {
     reef: cover(chart, :reef, closures),
@@ -65,6 +61,12 @@ spec fn is_right_loss(loss: Loss, group: Group, closures: [Closure]) -> Bool {
       loss.stranded_months.has(month) == rules.has_no_grounds_left(group, month, closures)
         and is_right_share(loss.share_in(month), group, month, closures)
     }
+}
+
+spec fn is_whole_just_when_stranded(loss: Loss) -> Bool {
+  every month: Month {
+    (loss.share_in(month) == :nearest(100)) == loss.stranded_months.has(month)
+  }
 }
 
 spec fn is_right_share(shown: Percent?, group: Group, month: Month, closures: [Closure]) -> Bool {
@@ -188,14 +190,32 @@ pub fn is_closed(square: Square, month: Month, gear: Str, closures: [Closure]) -
 
 fn loss(group: Group, closures: [Closure]) -> Loss {
   claim is_right_loss(result, group, closures)
+  claim is_whole_just_when_stranded(result)
 
   tallies = group.grounds.map(ground => tally(ground, closures))
+  prove tallies.sum(lost => lost.in_year) == rules.displaced_catch(group, closures)
+  prove every month: Month {
+    tallies.sum(lost => lost.by_month[Int(month)])
+      == rules.displaced_catch_in(group, month, closures)
+  }
+
+  shares = Month.all.map(month => {
+    share_in(group, month, tallies.sum(lost => lost.by_month[Int(month)]))
+  })
+
+  prove every month: Month { is_right_share(shares[Int(month)], group, month, closures) }
+  prove every month: Month {
+    (shares[Int(month)] == :nearest(100)) == rules.has_no_grounds_left(group, month, closures)
+  } by {
+    rules.only_no_grounds_costs_a_whole_month(group, month, closures)
+  }
+
   Loss {
     group: group.name,
     usual_grams: group.grounds.sum(ground => usual_grams(ground)),
     lost_grams: tallies.sum(lost => lost.in_year),
     stranded_months: Month.all.filter(month => is_stranded(group, month, closures)),
-    shares: Month.all.map(month => share_in(group, month, tallies)),
+    shares,
   }
 }
 
@@ -205,10 +225,15 @@ fn usual_grams_in(ground: Ground, month: Month) -> Int {
   if ground.months.has(month) { ground.monthly_catch * 1000 } else { 0 }
 }
 
-fn share_in(group: Group, month: Month, tallies: [Tally]) -> Percent? {
+fn share_in(group: Group, month: Month, lost: Int) -> Percent? {
+  claim (result is not none) == rules.fishes_in(group, month)
+  claim if result is some(shown) {
+    share.is_right_percent(shown, lost, rules.usual_catch_in(group, month))
+  }
+
   usual = group.grounds.sum(ground => usual_grams_in(ground, month))
   if usual == 0 { return none }
-  share.percent(tallies.sum(lost => lost.by_month[Int(month)]), usual)
+  share.percent(lost, usual)
 }
 
 // The grams that are lost from one ground. The year is rounded once, so it isn't the months' sum.
@@ -220,6 +245,26 @@ fn tally(ground: Ground, closures: [Closure]) -> Tally {
     result.by_month[Int(month)] == rules.displaced_from_in(ground, month, closures)
   }
 
+  closed = closed_by_month(ground, closures)
+  in_year = ground.months.sum(month => closed[Int(month)])
+  prove in_year == rules.lost_square_months(ground, closures)
+  Tally {
+    in_year: lost_grams(ground, in_year, ground.months.size),
+    by_month: closed.map(count => lost_grams(ground, count, 1)),
+  }
+}
+
+// Counts the ground's closed squares, in each month when it's fished.
+fn closed_by_month(ground: Ground, closures: [Closure]) -> ByMonth<Int> {
+  claim every month: Month {
+    result[Int(month)]
+      == if ground.months.has(month) {
+        ground.squares.count(square => rules.is_banned(square, month, ground.gear, closures))
+      } else {
+        0
+      }
+  }
+
   // Most closures are nowhere near a given ground, so they're set aside once for all of its months.
   nearby = closures.filter(area => ground.squares.any(square => area.contains(square)))
   prove every month in ground.months {
@@ -229,16 +274,9 @@ fn tally(ground: Ground, closures: [Closure]) -> Tally {
     }
   }
 
-  closed = Month.all.map(month => {
+  Month.all.map(month => {
     if ground.months.has(month) { count_closed(ground, month, nearby) } else { 0 }
   })
-
-  in_year = ground.months.sum(month => closed[Int(month)])
-  prove in_year == rules.lost_square_months(ground, closures)
-  Tally {
-    in_year: lost_grams(ground, in_year, ground.months.size),
-    by_month: closed.map(count => lost_grams(ground, count, 1)),
-  }
 }
 
 // Each square counts in `closed` once for each of this many months in which it's closed. This

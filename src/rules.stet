@@ -149,6 +149,34 @@ proof fn only_a_closed_ground_loses_all(ground: Ground, closures: [Closure]) {
     == is_all_closed(ground, closures)
 }
 
+// The same goes for each month, and there's catch to lose in just the months when the group fishes.
+pub proof fn only_no_grounds_costs_a_whole_month(group: Group, month: Month, closures: [Closure]) {
+  claim 0 <= displaced_catch_in(group, month, closures) <= usual_catch_in(group, month)
+  claim (usual_catch_in(group, month) > 0) == fishes_in(group, month)
+  claim has_no_grounds_left(group, month, closures)
+    == (0 < displaced_catch_in(group, month, closures)
+      and displaced_catch_in(group, month, closures) == usual_catch_in(group, month))
+
+  prove every ground in group.grounds {
+    0 <= displaced_from_in(ground, month, closures) <= usual_from_in(ground, month)
+      and (displaced_from_in(ground, month, closures) == usual_from_in(ground, month))
+        == has_nothing_open(ground, month, closures)
+  } by {
+    only_a_closed_ground_loses_a_month(ground, month, closures)
+  }
+}
+
+spec fn has_nothing_open(ground: Ground, month: Month, closures: [Closure]) -> Bool {
+  not ground.months.has(month)
+    or every square in ground.squares { is_banned(square, month, ground.gear, closures) }
+}
+
+proof fn only_a_closed_ground_loses_a_month(ground: Ground, month: Month, closures: [Closure]) {
+  claim 0 <= displaced_from_in(ground, month, closures) <= usual_from_in(ground, month)
+  claim (displaced_from_in(ground, month, closures) == usual_from_in(ground, month))
+    == has_nothing_open(ground, month, closures)
+}
+
 // A ground's catch and its loss depend only on which squares and months it has. No way of listing
 // them can make one count for more than another.
 pub proof fn listing_counts_nothing_twice(one: Ground, another: Ground, closures: [Closure]) {

@@ -56,12 +56,12 @@ pub spec fn is_right_percent(shown: Percent, part: Int, whole: Int) -> Bool {
 }
 
 // A number that's higher for a higher figure. <1% comes between 0% and 1%, and so on.
-pub fn Percent.height(self) -> Int {
+pub fn Percent.height(self) -> i128 {
   claim result == rank(self)
 
   match self {
     :under_one => 1
-    :nearest(number) => number * 2
+    :nearest(number) => i128(number) * 2
     :over_99 => 199
   }
 }

@@ -161,20 +161,12 @@ pub proof fn only_no_grounds_costs_a_whole_month(group: Group, month: Month, clo
     0 <= displaced_from_in(ground, month, closures) <= usual_from_in(ground, month)
       and (displaced_from_in(ground, month, closures) == usual_from_in(ground, month))
         == has_nothing_open(ground, month, closures)
-  } by {
-    only_a_closed_ground_loses_a_month(ground, month, closures)
   }
 }
 
 spec fn has_nothing_open(ground: Ground, month: Month, closures: [Closure]) -> Bool {
   not ground.months.has(month)
     or every square in ground.squares { is_banned(square, month, ground.gear, closures) }
-}
-
-proof fn only_a_closed_ground_loses_a_month(ground: Ground, month: Month, closures: [Closure]) {
-  claim 0 <= displaced_from_in(ground, month, closures) <= usual_from_in(ground, month)
-  claim (displaced_from_in(ground, month, closures) == usual_from_in(ground, month))
-    == has_nothing_open(ground, month, closures)
 }
 
 // A ground's catch and its loss depend only on which squares and months it has. No way of listing

@@ -22,6 +22,16 @@ fits in 80 by 24, and a larger one shows more of the map's detail.
 
 `g` shows a group's grounds, `s` goes through the months, `u` undoes, and `?` lists every key.
 
+## The hardest months
+The bars are yearly, and a small yearly share can hide a month with almost nothing left. `h` shows
+the share of each month's catch that each group gives up, with `-` where it doesn't fish. The
+comparison has each group's worst figure, and the words say which months show it.
+
+`l` sets a limit on what anyone may lose in a month, from 1 to 99%, and an empty answer removes it.
+One limit serves all the proposals. It's saved with them, and `u` undoes it. It forbids nothing: a
+month whose figure is above it is marked `!` in the table, and its group is named below the map, in
+the comparison and in the words. Earlier versions of the program can't read a file that has a limit.
+
 ## Making a map
 A map is a text file like this one. Lines that begin with `//` are comments.
 
@@ -85,6 +95,13 @@ These hold for any map and any closures, whenever the code returns an answer.
 - Groups are ranked by the share of their own catch that they lose. Those who give up the most are
   exactly those who lose something and show the same percentage as the worst hit. No group is passed
   over for one that loses a smaller share, or the same one.
+- A group has a share in just the months when it fishes. That's the part of the month's catch, over
+  all its grounds, that came from closed water. It shows as 100% exactly when the group is listed as
+  stranded in that month.
+- A group's worst months are all those that show its highest figure.
+- The months that are over the limit are exactly those whose figure is above it, and the groups that
+  are over are exactly those with such a month. They go by their worst figure, and ties by the map's
+  order.
 
 The proofs start from the map once it has been read. Reading it is only tested.
 
@@ -98,9 +115,12 @@ The proofs start from the map once it has been read. Reading it is only tested.
   compass. If the closure is in force, it names each kind of gear that's banned, or says "all gear"
   when all are.
 - The sentence about who gives up the most names each of those groups.
+- The sentences on the limit have one for each group that's over, with its months, and none for any
+  other group. The comparison's text has the name and months of each group that it's given.
 
-These show that nothing is left out of the text. That nothing false is added, and how months and
-directions are worded, is only tested.
+Apart from the sentences on the limit, these only show that nothing is left out of the text. That
+nothing false is added, how months and directions are worded, the sentences on the worst months, and
+which groups reach the comparison and the map's row, are only tested.
 
 **The proposals**
 - The figures that are kept with a proposal are always its own, even after an undo.
@@ -108,10 +128,12 @@ directions are worded, is only tested.
   or removing one. Every change can be undone, which restores exactly what was there.
 - A new name is refused only if it's blank or another proposal's, and is otherwise kept as it was
   typed, without the spaces around it.
+- Changing the limit leaves every proposal and figure alone, and can be undone. Setting the same
+  limit is no change, and no change to a proposal touches the limit.
 - Ticking a box changes that month or that kind of gear, and nothing else.
 
 Which of those changes a key makes is only tested, as are the figures for an edge that isn't fixed
-yet.
+yet, and reading the limit that's typed.
 
 **A corrected map**
 - The gear that's worked out for a saved closure is all of today's if it had all of the map's at the
@@ -125,17 +147,19 @@ it's worded, is only tested.
 ## What's only tested
 - **The screen.** No proof reaches it. Tests read the bars, the banner and the words back off it,
   beside the map and on each page of the comparison, for set and for random proposals. They also
-  try long names, and more groups and landmarks than there's room for.
+  try long names, and more groups and landmarks than there's room for. They read the table of months
+  too, and check that its marks, the map's row, the comparison and the words all agree with it.
+- **That the practice map holds still,** for random keys on screens of 80 by 24 and larger.
 - **That the words mean what the bars count.** A listener, who has only the map and the text on the
   screen, has to redraw the same closures and get the same figures. It's also tried on every set of
   months, and on every choice of gear and every sight line of a sample map.
-- **Saving,** with a failing disk, a power cut, two programs on one file, and a file that's removed
-  or replaced.
+- **Saving** the proposals and the limit, with a failing disk, a power cut and two programs on one
+  file, and the proposals with a file that's removed or replaced.
 - **Meetings with corrections in between,** on the whole program, for random moves and new gear.
-- That Esc leaves no trace of an edge, a name or ticks.
+- That Esc leaves no trace of an edge, a name, a limit or ticks.
 - Snapping, refusing an edge that leaves no water, and drawing the map at any scale.
 
 ## What's checked at run time
 Overflow and indexes that aren't proved safe are checked as the program runs. So, where they aren't
 proved, are the conditions that an edge's landmarks differ, that a ground has squares and months,
-and that a share lies between none and all of its whole.
+that a share lies between none and all of its whole, and that a limit is from 1 to 99.

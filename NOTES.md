@@ -20,6 +20,9 @@ None.
    months, and no other group is.
 10. A month shows 100% exactly when the group is named as having no grounds in it.
 11. Changing the limit never changes a proposal or a figure.
+12. The printed sheet says just what the words screen says of each proposal, and leaves no proposal
+    out.
+13. Printing never makes or changes a file.
 
 ## Other rules that a user would notice
 - Nobody is stranded in a month when they don't fish anyway.
@@ -82,3 +85,9 @@ None.
   is gone, it's saved again. If another program has changed it, it's left alone, and the proposals
   count as unsaved.
 - A run that only looked doesn't put back a proposals file that's removed.
+- `--print` writes the opening notice's reasons to standard error, each with its proposal, so that
+  rule 8 holds there too. They aren't on the sheet, and the exit code is still 0.
+- A file that lists no proposals prints as it opens, with a blank Proposal 1.
+- A name is printed as the screen draws it: a tab becomes spaces, a line break starts a new line
+  (except in the title), a direction mark is left out, and any other control character is `?`.
+- If the sheet can't all be written, `--print` says why, and the exit code is 1.

@@ -50,24 +50,10 @@ pub fn opening_notice(entries: [Frozen<Assessed>], found: [Concern]) {
 }
 
 pub fn read_aloud(chart: Chart, entry: Assessed, agreed: Limit?) {
-  closures = entry.proposal.closures
-
   // Each proposal has its own name here, so that the next one is read from its top.
   ui.scroll("words of {entry.proposal.name}", () => ui.column(gap: 1, padding: (1, 1), () => {
-    ui.text(
-      "{entry.proposal.name} has {closures.size.with_noun("closure", "closures")}.",
-      style: heading_style,
-    )
-    for at, area in closures {
-      ui.text(words.describe_closure(chart, at + 1, area).join("\n"))
+    for at, paragraph in words.describe_proposal(chart, entry, agreed) {
+      ui.text(paragraph.join("\n"), style: if at == 0 { heading_style } else { Style {} })
     }
-
-    ui.text(words.describe_impact(entry.impact).join("\n"))
-    paragraph(words.describe_worst_months(entry.impact))
-    if agreed is some(most) { paragraph(words.describe_limit(entry.impact, most)) }
   }))
-}
-
-fn paragraph(sentences: [Text]) {
-  if not sentences.is_empty() { ui.text(sentences.join("\n")) }
 }

@@ -5,8 +5,24 @@ import ./closure { Closure }
 import ./hardship
 import ./impact { Cover, Impact, Loss }
 import ./limit { Limit }
+import ./meeting { Assessed }
 import ./share
 import ./sight { Edge, Square }
+
+// All that's said of a proposal, as paragraphs of lines. The first paragraph is its heading.
+pub fn describe_proposal(chart: Chart, entry: Assessed, agreed: Limit?) -> List<List<Text>> {
+  closures = entry.proposal.closures
+  var paragraphs: List<List<Text>> = [
+    ["{entry.proposal.name} has {closures.size.with_noun("closure", "closures")}."],
+  ]
+  for at, area in closures { paragraphs.push(describe_closure(chart, at + 1, area)) }
+  paragraphs.push(describe_impact(entry.impact))
+
+  worst_months = describe_worst_months(entry.impact)
+  if not worst_months.is_empty() { paragraphs.push(worst_months) }
+  if agreed is some(most) { paragraphs.push(describe_limit(entry.impact, most)) }
+  paragraphs
+}
 
 // Joins items as in "a, b and c".
 pub fn list(items: [Text]) -> Text {

@@ -1,3 +1,4 @@
+import ./closure { Proposal }
 import ./listener
 import ./map_file
 import ./samples { area, area_on, cove, lagoon }
@@ -124,4 +125,12 @@ test "losses are read from the largest share down, to the nearest kg" {
     "Ann would give up <1% of their catch, or less than 1 kg a year.",
     "Cy would give up the most.",
   ]
+}
+
+test "a proposal that costs nothing has no paragraph on the worst months" {
+  blank = Assessed.new(cove(), Proposal { name: "Open" })
+  paragraphs = describe_proposal(cove(), blank, none)
+  expect paragraphs == [["Open has 0 closures."], describe_impact(blank.impact)]
+  expect describe_proposal(cove(), blank, 50)
+    == paragraphs + [["Nobody would be over the limit of 50% in any month."]]
 }

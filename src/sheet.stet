@@ -1,13 +1,47 @@
 // Every proposal's words as plain text, to pin up and take home.
+import extra/tui
 import ./meeting { Meeting }
 import ./words
 
+const tab_columns = 8
+
+// What starts a new row on the screen, besides a newline. The first is one break, and not two.
+const other_line_breaks = ["\r\n", "\r", "\x0b", "\x0c", "\u{85}", "\u{2028}", "\u{2029}"]
+
 pub fn text(meeting: Meeting) -> Text {
-  "{meeting.chart.title}\n" + paragraphs(meeting).map(lines => "\n{lines.join("\n")}\n").join("")
+  "{plain(meeting.chart.title)}\n" + paragraphs(meeting).map(lines => block(lines)).join("")
 }
 
 fn paragraphs(meeting: Meeting) -> List<List<Text>> {
   meeting.entries().flat_map(entry => {
     words.describe_proposal(meeting.chart, entry, meeting.limit())
   })
+}
+
+// One paragraph, with the blank line that comes before it.
+fn block(lines: [Text]) -> Text {
+  var joined = lines.join("\n")
+  for line_break in other_line_breaks { joined = joined.replace(line_break, "\n") }
+  "\n" + joined.split('\n').map(row => "{plain(row)}\n").join("")
+}
+
+// A name in a file can hold anything, and a printer or a terminal would act on a control character.
+// So this returns a row as the screen draws it.
+fn plain(row: Str) -> Text {
+  var drawn = ""
+  for symbol in row.chars {
+    if not symbol.is_unsafe_to_print() {
+      drawn.push_char(symbol)
+    } else if symbol == '\t' {
+      drawn.add(" ".repeat(tab_columns - tui.display_width(drawn) % tab_columns))
+    } else if not sets_direction(symbol) {
+      drawn.push('?')
+    }
+  }
+
+  drawn
+}
+
+fn sets_direction(symbol: Char) -> Bool {
+  symbol is '\u{61c}' | '\u{200e}' | '\u{200f}' | '\u{202a}'..='\u{202e}' | '\u{2066}'..='\u{2069}'
 }

@@ -37,3 +37,44 @@ test "proposals that are alike, or have no name, are each printed" {
   meeting = Meeting.new(lagoon(), [Proposal { name }, Proposal { name }])
   expect text(meeting).count("\n\n{name} has 0 closures.\n") == 2
 }
+
+test "a name is printed as the screen draws it, whatever it holds" {
+  odd = each(
+    "\t",
+    "\t\t",
+    "\n",
+    "\n\n",
+    "\r",
+    "\r\n",
+    "\x0b",
+    "\x0c",
+    "\u{85}",
+    "\u{2028}",
+    "\u{2029}",
+    "\x00",
+    "\x07",
+    "\x1b[31m",
+    "\x7f",
+    "\u{9b}",
+    "\u{61c}",
+    "\u{200e}",
+    "\u{200f}",
+    "\u{202a}",
+    "\u{202e}",
+    "\u{2066}",
+    "\u{2069}",
+    "\u{200d}",
+    "é",
+    "湾\t",
+  )
+  meeting = Meeting.new(lagoon(), [Proposal { name: "West{odd}bay" }])
+  expect text(meeting) == copied_from_the_screen(meeting)
+}
+
+test "the map's names can't send codes to the printer either, and its title stays on one line" {
+  var chart = lagoon()
+  chart.title = "La\x0cgoon\x1b[2J"
+  chart.groups[0].name = "Net\x1bters"
+  printed = text(Meeting.new(chart, []))
+  expect printed.starts_with("La?goon?[2J\n\n") and printed.contains("\nNet?ters would give up")
+}

@@ -1,4 +1,4 @@
-// reserve MAP PROPOSALS
+// reserve [--print] MAP PROPOSALS
 //
 // A drawing table for no-fishing areas, for use at a village meeting.
 import cli
@@ -14,11 +14,16 @@ import ./limit { Limit }
 import ./map_file
 import ./meeting { Meeting }
 import ./proposals_file
+import ./sheet
 import ./storage { Storage }
 import ./view
 
 // Draws no-fishing areas on MAP, and keeps them in the file PROPOSALS.
-data Options { map: cli.File, proposals: cli.File }
+data Options {
+  print: Bool,  // write every proposal's words to standard output, and change nothing
+  map: cli.File,
+  proposals: cli.File,
+}
 
 Options is cli.Cli { map as "MAP", proposals as "PROPOSALS" }
 
@@ -52,7 +57,7 @@ fn load_map(path: Path) -> Chart {
 
 fn load(options: Options) -> State {
   chart = load_map(options.map.path())
-  (file, found) = storage.open(options.proposals.path(), chart) catch e {
+  (file, found) = storage.open(options.proposals.path(), chart, must_exist: options.print) catch e {
     fail Failure { message: "can't read the proposals: {e.message}" }
   }
 
@@ -115,14 +120,27 @@ fn run(options: Options) -> ui.Ending {
   ending
 }
 
+fn print_sheet(options: Options) {
+  app = load(options).app
+  io.write_stdout(sheet.text(app.meeting)) catch e {
+    fail Failure { message: "can't print the sheet: {e}" }
+  }
+}
+
 fn main() -> u8 {
   options = cli.read<Options>("reserve") catch e { return cli.report(e) }
-  ending = run(options) catch e {
-    return io.report(1, "reserve: {system.unquoted_line(e.message)}")
+  if options.print {
+    print_sheet(options) catch e { return report(e) }
+    return 0
   }
 
+  ending = run(options) catch e { return report(e) }
   match ending {
     :quit => 0
     :interrupted => 130  // as a shell reports Ctrl-C
   }
+}
+
+fn report(failure: Failure) -> u8 {
+  io.report(1, "reserve: {system.unquoted_line(failure.message)}")
 }

@@ -16,10 +16,10 @@ pub type Storage {
 
 pub data NotSaved { reason: Text }
 
-// A file that doesn't exist yet has no proposals.
-pub fn open(take path: Path, chart: Chart) -> (Storage, Contents) {
+// A file that doesn't exist yet has no proposals, unless it has to exist.
+pub fn open(take path: Path, chart: Chart, must_exist: Bool = false) -> (Storage, Contents) {
   contents = io.read(path) catch e {
-    if e.reason is not :missing { fail Unreadable { message: "{e}" } }
+    if must_exist or e.reason is not :missing { fail Unreadable { message: "{e}" } }
     nothing = Contents { proposals: [], limit: none, at_last_save: survey.of(chart) }
     return (Storage { path, own_contents: [] }, nothing)
   }

@@ -1,6 +1,7 @@
 // What the facilitator has to be told about the saved proposals before the meeting begins.
 import ./chart { Chart }
 import ./closure { Proposal }
+import ./meeting { Assessed }
 import ./survey { Survey }
 
 pub type Reason = moved_landmark(Text) | new_gear(Text) | no_room(closure: Size)
@@ -71,6 +72,10 @@ fn reasons_for(chart: Chart, at_last_save: Survey, proposal: Proposal) -> List<R
   }
 
   reasons
+}
+
+pub fn Concern.heading(self, entries: [Frozen<Assessed>]) -> Text {
+  "{entries[@position].proposal.name} ({@position + 1} of {entries.size})"
 }
 
 pub fn Reason.sentence(self) -> Text {

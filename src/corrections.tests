@@ -1,5 +1,5 @@
 // These tests hold one meeting after another, and correct the map in between.
-import server/scenarios { HostProcess, read_file, write_file }
+import server/scenarios { HostProcess, read_file, run_command, write_file }
 import ./listener
 import ./machine { press, quit, screen_of }
 import ./main
@@ -263,5 +263,36 @@ test "the limit is there at the next start, holds a corrected catch to it, and b
       == "Over the 50% limit: Gleaners (all year), Trap setters (Oct-Apr)"
     press(later, "h")
     expect screens.months_after(screen_of(later), "Gleaners")[3..10].all(figure => figure == "87%!")
+  })
+}
+
+test "printing tells of a correction beside the sheet, and leaves the notice for the next start" {
+  on_the_practice_map(() => {
+    hold_meeting("ndg\rpnaf\r")
+    saved = read_file("bay.json")
+    move_the_beacon_west()
+    add_gear("lamps", "Lamp fishers")
+    told = next_notice()
+
+    result = run_command("--print bay.map bay.json")
+    expect result.exit_code == 0
+      and result.stderr.lines() == [
+        "reserve: check Proposal 1 (1 of 2): A landmark of its edges has moved: the channel beacon.",
+        "reserve: check Proposal 1 (1 of 2): It now covers a new kind of gear: lamps.",
+        "reserve: check Proposal 2 (2 of 2): It now covers a new kind of gear: lamps.",
+      ]
+    expect result.stdout.starts_with("Kelapa Bay\n\nProposal 1 has 1 closure.\n")
+    expect result.stdout.contains("98% of the reef") and not result.stdout.contains("check")
+    expect read_file("bay.json") == saved and told is not none and next_notice() == told
+  })
+}
+
+test "printing an older file tells of a closure with no room, and leaves the file as it was" {
+  on_the_practice_map(() => {
+    write_file("bay.json", old_file)
+    result = run_command("--print bay.map bay.json")
+    expect result.stderr.starts_with("reserve: check Old (1 of 1): Closure 1 has no room")
+    expect result.exit_code == 0 and result.stdout.contains("or about 202 kg a year.")
+    expect read_file("bay.json") == old_file
   })
 }

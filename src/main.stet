@@ -10,6 +10,7 @@ import extra/term_ui as ui
 import ./app { App }
 import ./chart { Chart }
 import ./closure { Proposal }
+import ./concerns { Concern }
 import ./limit { Limit }
 import ./map_file
 import ./meeting { Meeting }
@@ -120,8 +121,20 @@ fn run(options: Options) -> ui.Ending {
   ending
 }
 
+// A corrected map mustn't change what's printed without her being told. This goes to standard
+// error, since the sheet has only the words.
+fn log_notice(meeting: Meeting, found: [Concern]) {
+  for concern in found {
+    heading = concern.heading(meeting.entries())
+    for reason in concern.reasons {
+      Log.line(system.unquoted_line("reserve: check {heading}: {reason.sentence()}"))
+    }
+  }
+}
+
 fn print_sheet(options: Options) {
   app = load(options).app
+  if app.mode is :showing_concerns(found) { log_notice(app.meeting, found) }
   io.write_stdout(sheet.text(app.meeting)) catch e {
     fail Failure { message: "can't print the sheet: {e}" }
   }

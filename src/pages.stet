@@ -40,9 +40,8 @@ pub fn opening_notice(entries: [Frozen<Assessed>], found: [Concern]) {
   ui.scroll("notice", () => ui.column(gap: 1, padding: (1, 1), () => {
     ui.text("Check these proposals before you read them out.", style: warning_style)
     for concern in found {
-      name = entries[concern.position].proposal.name
       ui.column(() => {
-        ui.text("{name} ({concern.position + 1} of {entries.size})", style: heading_style)
+        ui.text(concern.heading(entries), style: heading_style)
         for reason in concern.reasons { ui.text("  {reason.sentence()}") }
       })
     }

@@ -9,7 +9,7 @@ import string
 import time
 from pathlib import Path
 
-from terminal import Terminal
+from terminal import Terminal, print_sheet
 
 COLUMNS, ROWS = 300, 200
 GEAR = ["nets", "lines", "traps", "spears"]
@@ -81,3 +81,13 @@ assert json.loads(Path("ocean.json").read_text())["limit"] == 1
 GEAR.append("lamps")
 Path("ocean.map").write_text(map_text())
 hold_meeting([("", "moved:"), ("\x1b[6~", "lamps."), ("\r", "Reef")])
+
+start = time.monotonic()
+printed = print_sheet("ocean.map", "ocean.json")
+print(f"--print: {time.monotonic() - start:.2f} s, {len(printed.stdout)} bytes")
+assert printed.returncode == 0 and b"moved:" in printed.stderr
+lines = printed.stdout.decode().splitlines()
+assert [line for line in lines if line.startswith("Plan")] == [
+    f"Plan{n} has {13 if n == 0 else 12} closures." for n in range(8)
+]
+assert sum(line.startswith("Closure ") for line in lines) == 8 * 12 + 1

@@ -9,9 +9,9 @@ import termios
 
 
 class Terminal:
-    def __init__(self, *arguments):
+    def __init__(self, *arguments, columns=100):
         self.keyboard, screen = pty.openpty()
-        fcntl.ioctl(screen, termios.TIOCSWINSZ, struct.pack("4H", 30, 100, 0, 0))
+        fcntl.ioctl(screen, termios.TIOCSWINSZ, struct.pack("4H", 30, columns, 0, 0))
         self.program = subprocess.Popen(
             [os.environ["PROGRAM"], *arguments], stdin=screen, stdout=screen
         )
@@ -37,8 +37,20 @@ class Terminal:
             assert output, f"it ended without showing {expected}"
             drawn += output
 
+    def finish(self):
+        """Waits for the program to succeed, and returns the rest of its output."""
+        output = b"".join(iter(self.read, b""))
+        assert self.program.wait() == 0
+        return output
+
     def quit(self):
         os.write(self.keyboard, b"q")
-        while self.read():
-            pass
-        assert self.program.wait() == 0
+        self.finish()
+
+
+def print_sheet(*files):
+    """Prints into a pipe, with no terminal and nothing on standard input."""
+    return subprocess.run(
+        [os.environ["PROGRAM"], "--print", *files],
+        stdin=subprocess.DEVNULL, capture_output=True, start_new_session=True, timeout=60,
+    )

@@ -133,6 +133,14 @@ fn log_notice(meeting: Meeting, found: [Concern]) {
 }
 
 fn print_sheet(options: Options) {
+  claim if succeeds {
+    any load(_) returned state { io.printed() == sheet.text(state.app.meeting).bytes }
+  }
+
+  // A refusal prints nothing.
+  claim before io.write_stdout(_) { load returned _ }
+  claim never uses Stdout except [io.write_stdout]
+
   app = load(options).app
   if app.mode is :showing_concerns(found) { log_notice(app.meeting, found) }
   io.write_stdout(sheet.text(app.meeting)) catch e {
@@ -141,6 +149,14 @@ fn print_sheet(options: Options) {
 }
 
 fn main() -> u8 {
+  // With --print, no file is made or changed, and neither the terminal nor the keys are used.
+  claim never uses files except [files.read, run]
+  claim never uses Stdin except [run]
+  claim never uses Terminal except [run]
+  claim before run(_) {
+    every cli.read<Options>(_, _, _, _, _) returned options { not options.print }
+  }
+
   options = cli.read<Options>("reserve") catch e { return cli.report(e) }
   if options.print {
     print_sheet(options) catch e { return report(e) }

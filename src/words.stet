@@ -11,6 +11,17 @@ import ./sight { Edge, Square }
 
 // All that's said of a proposal, as paragraphs of lines. The first paragraph is its heading.
 pub fn describe_proposal(chart: Chart, entry: Assessed, agreed: Limit?) -> List<List<Text>> {
+  claim result.size >= entry.proposal.closures.size + 2
+  claim result[0].size == 1 and result[0][0].starts_with(entry.proposal.name)
+  claim every at, area in entry.proposal.closures {
+    result[at + 1] == describe_closure(chart, at + 1, area)
+  }
+
+  claim result[entry.proposal.closures.size + 1] == describe_impact(entry.impact)
+  claim if agreed is some(most) {
+    result[result.size - 1] == describe_limit(entry.impact, most)
+  }
+
   closures = entry.proposal.closures
   var paragraphs: List<List<Text>> = [
     ["{entry.proposal.name} has {closures.size.with_noun("closure", "closures")}."],
@@ -92,6 +103,13 @@ fn terms(chart: Chart, area: Closure) -> Text {
 }
 
 pub fn describe_impact(effects: Impact) -> List<Text> {
+  // A sheet has no banner, so this is all that names a stranded group there.
+  claim every loss in effects.losses {
+    if loss.stranded_months.size > 0 {
+      result.has("{loss.group} would have nowhere to fish {months(loss.stranded_months)}.")
+    }
+  }
+
   var lines: List<Text> = [
     protection("reef", effects.reef),
     protection("seagrass", effects.seagrass),

@@ -32,6 +32,17 @@ One limit serves all the proposals. It's saved with them, and `u` undoes it. It 
 month whose figure is above it is marked `!` in the table, and its group is named below the map, in
 the comparison and in the words. Earlier versions of the program can't read a file that has a limit.
 
+## Printing the words
+    tmp/main --print maps/kelapa-bay.map proposals.json > sheet.txt
+
+`--print` writes a sheet to standard output, for a file or a printer: the map's title, and then each
+proposal as `w` shows it, in the order of the comparison. It's plain text, and no line is wrapped.
+It needs no terminal and changes no file, so it can be used while the meeting is still open.
+
+It refuses the files that the program won't start with, and also a proposals file that doesn't
+exist. If the map has been corrected, what the opening notice would say goes to standard error, so
+it stays off the sheet. Read that before you pin the sheet up.
+
 ## Making a map
 A map is a text file like this one. Lines that begin with `//` are comments.
 
@@ -122,6 +133,17 @@ Apart from the sentences on the limit, these only show that nothing is left out 
 nothing false is added, how months and directions are worded, the sentences on the worst months, and
 which groups reach the comparison and the map's row, are only tested.
 
+**The sheet**
+- With `--print`, files are only read, and neither the keys nor the terminal's controls are used.
+- Nothing is printed unless both files have loaded, and a print that succeeds is the whole sheet.
+- The sheet starts with the map's title, and has every line of every proposal's words. A line with a
+  control character in it is only tested.
+- A proposal's words have its name, each closure's description, each stranded group with its months,
+  and the sentences on the limit if there is one.
+
+The sheet's order and blank lines, that nothing is added to it, which files are refused, and the
+notice on standard error, are only tested.
+
 **The proposals**
 - The figures that are kept with a proposal are always its own, even after an undo.
 - Changing a proposal's closures or its name leaves every other proposal alone, and so does adding
@@ -153,6 +175,8 @@ it's worded, is only tested.
 - **That the words mean what the bars count.** A listener, who has only the map and the text on the
   screen, has to redraw the same closures and get the same figures. It's also tried on every set of
   months, and on every choice of gear and every sight line of a sample map.
+- **That the sheet is the words screen,** line for line, for random proposals and limits, and for
+  names with control characters. Printing is also tried during a meeting and on a narrow terminal.
 - **Saving** the proposals and the limit, with a failing disk, a power cut and two programs on one
   file, and the proposals with a file that's removed or replaced.
 - **Meetings with corrections in between,** on the whole program, for random moves and new gear.

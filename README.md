@@ -135,7 +135,7 @@ which groups reach the comparison and the map's row, are only tested.
 
 **The sheet**
 - With `--print`, files are only read, and neither the keys nor the terminal's controls are used.
-- Nothing is printed unless both files have loaded, and a print that succeeds is the whole sheet.
+- The sheet is written only once the files have loaded, and a print that succeeds has all of it.
 - The sheet starts with the map's title, and has every line of every proposal's words. A line with a
   control character in it is only tested.
 - A proposal's words have its name, each closure's description, each stranded group with its months,

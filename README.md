@@ -90,7 +90,8 @@ the gear that they list, and only those with no room are reported. So open it an
 before you next correct the map. Earlier versions of the program can't read it after that.
 
 ## What's proved
-These hold for any map and any closures, whenever the code returns an answer.
+These hold for any map and any closures, whenever the code returns an answer. The proofs start once
+the map and the proposals have been read. Reading those two files is only tested.
 
 **The figures**
 - Each square of reef or seagrass is counted once, however many closures cover it.
@@ -114,7 +115,8 @@ These hold for any map and any closures, whenever the code returns an answer.
   are over are exactly those with such a month. They go by their worst figure, and ties by the map's
   order.
 
-The proofs start from the map once it has been read. Reading it is only tested.
+These are about the figures as they're worked out, with each ground's loss rounded up to a gram.
+That the bars, the table and the sentences show the right figure is only tested.
 
 **The text**
 - The banner's text has every stranded group's name, for the proposal that's shown, for each one on
@@ -126,28 +128,30 @@ The proofs start from the map once it has been read. Reading it is only tested.
   compass. If the closure is in force, it names each kind of gear that's banned, or says "all gear"
   when all are.
 - The sentence about who gives up the most names each of those groups.
-- The sentences on the limit have one for each group that's over, with its months, and none for any
-  other group. The comparison's text has the name and months of each group that it's given.
+- Each group that's over the limit has a sentence with its months, and no other group has one.
 
-Apart from the sentences on the limit, these only show that nothing is left out of the text. That
-nothing false is added, how months and directions are worded, the sentences on the worst months, and
-which groups reach the comparison and the map's row, are only tested.
+The rest of the text is only tested:
+- that months and directions are put into the right words, wherever they appear;
+- the sentences on habitat, on each group's catch and on the worst months, even that they're there;
+- that the comparison and the row below the map name the groups that are over the limit;
+- that nothing false is added, except in the sentences on the limit.
 
 **The sheet**
 - With `--print`, files are only read, and neither the keys nor the terminal's controls are used.
 - The sheet is written only once the files have loaded, and a print that succeeds has all of it.
-- The sheet starts with the map's title, and has every line of every proposal's words. A line with a
-  control character in it is only tested.
+- The sheet starts with the map's title, and every line of every proposal's words is somewhere on
+  it. A line with a control character in it is only tested.
 - A proposal's words have its name, each closure's description, each stranded group with its months,
   and the sentences on the limit if there is one.
 
-The sheet's order and blank lines, that nothing is added to it, which files are refused, and the
-notice on standard error, are only tested.
+It's only tested that each line is in its place under its own proposal, that nothing is added, that
+the right files are refused, and that the notice reaches standard error.
 
 **The proposals**
 - The figures that are kept with a proposal are always its own, even after an undo.
 - Changing a proposal's closures or its name leaves every other proposal alone, and so does adding
-  or removing one. Every change can be undone, which restores exactly what was there.
+  or removing one.
+- Until the program ends, every change can be undone, which restores exactly what was there.
 - A new name is refused only if it's blank or another proposal's, and is otherwise kept as it was
   typed, without the spaces around it.
 - Changing the limit leaves every proposal and figure alone, and can be undone. Setting the same
@@ -158,13 +162,14 @@ Which of those changes a key makes is only tested, as are the figures for an edg
 yet, and reading the limit that's typed.
 
 **A corrected map**
-- The gear that's worked out for a saved closure is all of today's if it had all of the map's at the
-  last save, and otherwise just what it had.
-- A proposal is listed for the notice with each landmark of its edges that has moved, each new kind
-  of gear that it covers, and just those closures that fail the keys' check for water.
+- A closure that had all gear at the last save gets all of today's gear. Any other keeps just what
+  it had.
+- The list that's made for the notice has each moved landmark that a proposal's edges use, and each
+  new kind of gear that it covers. It has just those closures that fail the check for room for a
+  boat. That check itself is only tested.
 
-That the file keeps the map's gear and landmarks, that nothing else brings up the notice, and how
-it's worded, is only tested.
+It's only tested that the file records the map's gear and landmarks, and that loading it applies
+these rules. So is the notice itself: that it opens, shows the whole list, and reports nothing else.
 
 ## What's only tested
 - **The screen.** No proof reaches it. Tests read the bars, the banner and the words back off it,

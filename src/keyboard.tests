@@ -1,6 +1,6 @@
 // Keys that are held with Alt, which a terminal sends as Esc and the key together. These tests run
 // the whole program, since it's main that chooses how the terminal's bytes are read.
-import server/scenarios { HostProcess, read_file, run_command, wait }
+import server/scenarios { HostProcess, read_file, run_command, wait, write_file }
 import ./machine { press, quit, screen_of }
 import ./main
 import ./samples { practice_map }
@@ -55,5 +55,55 @@ test "Esc, and another key a quarter of a second later, are two keys" {
     wait(250ms)
     press(table, "\x7f")
     expect screen_of(table).contains("> 1/1") and not screen_of(table).contains("New name")
+  })
+}
+
+// Every key of ASCII, which includes Esc, Enter and those held with Ctrl, and the keys that are
+// sent as sequences. Terminals have two ways to add Alt to those.
+fn every_key_with_alt() -> List<Text> {
+  arrows = ["A", "B", "C", "D", "H", "F"]
+  paging = ["2", "3", "5", "6"]
+  List.filled_by(128, code => alt("{Char(u8(code))}"))
+    + ["é", "\x1b[Z", "\x1bOM"].map(key => alt(key))[..]
+    + arrows.flat_map(letter => [alt("\x1b[{letter}"), "\x1b[1;3{letter}"])
+    + paging.flat_map(number => [alt("\x1b[{number}~"), "\x1b[{number};3~"])
+}
+
+fn without_the_typing(screen: Str) -> List<Text> {
+  screen.lines().map(line => {
+    if line.starts_with("New name:") or line.starts_with("Limit on a") {
+      line.cut(':').0
+    } else {
+      line
+    }
+  })
+}
+
+fn expect_alt_to_do_nothing(table: HostProcess) {
+  saved = read_file("bay.json")
+  screen = without_the_typing(screen_of(table))
+  for key in every_key_with_alt() {
+    press(table, key)
+    expect (key, without_the_typing(screen_of(table))) == (key, screen)
+    expect table.exit_code() is none and read_file("bay.json") == saved
+  }
+}
+
+test "on every screen, a key that's held with Alt changes nothing but what's being typed" {
+  set_time_limit(120s)
+  start = each("", "u", "na", "m ", "t ", "rWest bay", "l55", "l0\r", "c", "w", "h", "?")
+  with_two_edges(table => {
+    press(table, "l20\rdnaf\rl30\r{start}")
+    expect_alt_to_do_nothing(table)
+  })
+}
+
+test "no key that's held with Alt leaves the opening notice" {
+  set_time_limit(120s)
+  with_two_edges(table => {
+    expect quit(table) == 0
+    write_file("bay.map", practice_map.replace("gear: nets", "gear: lamps, nets"))
+    later = machine.start_on("bay.map bay.json", "a new kind of gear")
+    expect_alt_to_do_nothing(later)
   })
 }

@@ -23,6 +23,7 @@ None.
 12. The printed sheet says just what the words screen says of each proposal, and leaves no proposal
     out.
 13. Printing never makes or changes a file.
+14. A key held with Alt never changes a proposal or the limit.
 
 ## Other rules that a user would notice
 - Nobody is stranded in a month when they don't fish anyway.
@@ -70,6 +71,8 @@ None.
   words have them all.
 - Where a character of the map spans several squares, it shows a ground if any of them is in it, and
   as lost if any of those is. Landmarks that would share a character are drawn side by side.
+- Esc twice at once is Alt-Esc, and does nothing. Keys that are pressed while the program is busy
+  with a very large map reach it together, so an Esc among them is read as Alt for the next.
 - Undo goes back as far as the start of this run.
 - Ticks for months and gear are saved as they're made. Esc puts them back as they were at `t`, saves
   that, and leaves none of them to undo.

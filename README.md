@@ -22,6 +22,10 @@ fits in 80 by 24, and a larger one shows more of the map's detail.
 
 `g` shows a group's grounds, `s` goes through the months, `u` undoes, and `?` lists every key.
 
+A key that's held with Alt does nothing, except that it may edit a name or a limit that's being
+typed, as Alt-Backspace deletes a word. A terminal can't tell it from Esc and that key sent
+together, so those are treated alike. Esc, and another key a quarter of a second later, are two keys.
+
 ## The hardest months
 The bars are yearly, and a small yearly share can hide a month with almost nothing left. `h` shows
 the share of each month's catch that each group gives up, with `-` where it doesn't fish. The
@@ -186,6 +190,7 @@ these rules. So is the notice itself: that it opens, shows the whole list, and r
   file, and the proposals with a file that's removed or replaced.
 - **Meetings with corrections in between,** on the whole program, for random moves and new gear.
 - That Esc leaves no trace of an edge, a name, a limit or ticks.
+- That a key held with Alt changes nothing but what's being typed, for every key on every screen.
 - Snapping, refusing an edge that leaves no water, and drawing the map at any scale.
 
 ## What's checked at run time

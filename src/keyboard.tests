@@ -58,6 +58,14 @@ test "Esc, and another key a quarter of a second later, are two keys" {
   })
 }
 
+test "Esc with Alt, or with more keys behind it, doesn't take back ticks" {
+  with_two_edges(table => {
+    press(table, "t ")
+    press(table, alt("\x1b").repeat(each(1, 2)) + each("", "\x1b", "x", alt("x"), alt("\x1b[C")))
+    expect screen_of(table).contains("Closure 1 of 1: Feb-Dec; all gear")
+  })
+}
+
 // Every key of ASCII, which includes Esc, Enter and those held with Ctrl, and the keys that are
 // sent as sequences. Terminals have two ways to add Alt to those.
 fn every_key_with_alt() -> List<Text> {

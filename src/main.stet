@@ -11,6 +11,7 @@ import ./app { App }
 import ./chart { Chart }
 import ./closure { Proposal }
 import ./concerns { Concern }
+import ./keyboard
 import ./limit { Limit }
 import ./map_file
 import ./meeting { Meeting }
@@ -86,13 +87,14 @@ fn autosave(edit state: State) {
 
 // Takes over the terminal, runs the view until it ends, and then puts the terminal back.
 fn run_on_screen(edit state: State) -> ui.Ending {
-  (ending, received) = terminal.full_screen(time_to_stop, screen => with ScreenIo = screen.io() {
-    // Without Alt, a key that's pressed just after Esc isn't swallowed.
-    options = ui.Options { uses_mouse: false, uses_alt: false }
-    ui.run(edit state, options, (edit draft, edit provider) => with ui.View = edit provider {
-      view.show(edit draft.app)
-      autosave(edit draft)
-    })
+  (ending, received) = terminal.full_screen(time_to_stop, screen => {
+    options = ui.Options { uses_mouse: false }
+    with ScreenIo = screen.io(), ScreenIo = keyboard.WithoutAltEscape {} {
+      ui.run(edit state, options, (edit draft, edit provider) => with ui.View = edit provider {
+        view.show(edit draft.app)
+        autosave(edit draft)
+      })
+    }
   })
 
   // If a signal stopped the program, it exits by that signal once main has returned.

@@ -207,11 +207,12 @@ test "Esc takes ticks back off the screen and out of the file, and leaves none t
 fn limit_in(contents: Str) -> Limit? { proposals_file.decode(samples.cove(), contents).limit }
 
 test "setting, removing or undoing the limit outlasts a power cut half a second later" {
-  (keys, expected) = each(("l7\r", some(7)), ("l\r", none), ("u", none), ("l\rl0\r\x1bu", some(50)))
+  (keys, expected) =
+    each(("l7\r", some(7)), ("l\r", none), ("u", none), ("l\rl0\r\x1b u", some(50)))
   on_a_machine(() => {
     table = start_table()
     press(table, "l50\r")
-    press(table, keys)
+    for burst in keys.split(' ') { press(table, burst) }
     power_loss()
     expect read_file("cove.json") is some(contents) and limit_in(contents) == expected
   })

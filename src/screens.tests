@@ -14,7 +14,8 @@ pub fn render(edit session: ui.Session, edit app: App) -> Text {
   session.render((edit provider) => with ui.View = edit provider { view.show(edit app) }).text()
 }
 
-// Returns the text on the screen after these keys are typed.
+// Returns the text on the screen after these keys are typed one by one, so that an Esc among them
+// is never Alt.
 pub fn screen_on(
   chart: Chart,
   proposals: [Proposal],

@@ -11,7 +11,7 @@ table = Terminal(MAP, "proposals.json")
 table.press("", "Kelapa")
 table.press("g", "Gleaners")
 table.press("naf\r", "cliff")
-table.press("rElders\r", "Elders")
+table.press("rElders bya\x1b\x7f\r", "Elders")  # Alt-Backspace deletes the last word.
 table.quit()
 
 [proposal] = json.loads(Path("proposals.json").read_text())["proposals"]

@@ -296,3 +296,56 @@ test "printing an older file tells of a closure with no room, and leaves the fil
     expect read_file("bay.json") == old_file
   })
 }
+
+fn gone(group: Str) -> Text { "A group is no longer on the map: {group}." }
+
+test "groups that are cut off the map are reported, in print too, until a change is saved" {
+  on_the_practice_map(() => {
+    hold_meeting("ndg \r")
+    saved = read_file("bay.json")
+    write_file("bay.map", map_text().cut_text("group: Trap setters").0)
+    told = [gone("Trap setters"), gone("Spear divers")]
+    table = start_table()
+    expect screen_of(table).contains("\n {told[0]}\n {told[1]}\n")
+    expect not screen_of(table).contains("Check these proposals") and quit(table) == 0
+
+    result = run_command("--print bay.map bay.json")
+    expect result.exit_code == 0 and result.stderr == "reserve: {told[0]}\nreserve: {told[1]}\n"
+    expect result.stdout.contains("Gleaners") and not result.stdout.contains("no longer")
+    expect read_file("bay.json") == saved and next_notice() == told.join(" ")
+
+    hold_meeting("\rl50\r")
+    expect next_notice() is none
+  })
+}
+
+test "a renamed group counts as gone, and comes before any proposal" {
+  on_the_practice_map(() => {
+    hold_meeting("naf\r")
+    correct_map("group: Gleaners", "group: Shell gatherers")
+    shift_landmark('A', -4)
+    moved = "A landmark of its edges has moved: the mosque."
+    expect next_notice() == "{gone("Gleaners")} Proposal 1 (1 of 1) {moved}"
+    expect run_command("--print bay.map bay.json").stderr.lines()
+      == ["reserve: {gone("Gleaners")}", "reserve: check Proposal 1 (1 of 1): {moved}"]
+  })
+}
+
+test "a new group brings no notice, and nor does a changed catch" {
+  on_the_practice_map(() => {
+    hold_meeting("naf\r")
+    correct_map("all year; 180", "all year; 200\ngroup: Crabbers\nfishes: w; traps; May; 10")
+    expect next_notice() is none
+  })
+}
+
+// This was saved when files recorded the map's gear and landmarks, but not its groups.
+const file_without_groups = `{"proposals": [], "map": {"gear": ["nets"], "landmarks": []}}`
+
+test "a file that doesn't record the groups opens as it did" {
+  on_the_practice_map(() => {
+    write_file("bay.json", each(file_without_groups, `{"proposals": []}`))
+    write_file("bay.map", map_text().cut_text("group: Trap setters").0)
+    expect next_notice() is none
+  })
+}

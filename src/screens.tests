@@ -136,6 +136,10 @@ pub fn limit_row_of(screen: Str) -> Text? {
 // Returns what the opening notice says, or none if this is another screen.
 pub fn notice_in(screen: Str) -> Text? {
   text = unwrapped(screen)
-  rest = try text.cut_text("Check these proposals before you read them out. ").1
-  rest.cut_text(" ↑↓ scroll").0
+  (above_hints, hints) = text.cut_text(" ↑↓ scroll Enter go on to the map")
+  if hints is none { return none }
+
+  // The title ends with the current proposal's position.
+  below_title = above_hints.cut_text(" · ").1?.cut_text(") ").1 else panic("there's no title")
+  below_title.replace("Check these proposals before you read them out. ", "")
 }

@@ -349,3 +349,45 @@ test "a file that doesn't record the groups opens as it did" {
     expect next_notice() is none
   })
 }
+
+type GroupStep = removed(u8) | renamed(u8) | moved_last(u8) | added | restored | saved
+
+// Each group is its name and its `fishes:` lines, as they are in the map's text.
+fn after_step(take groups: List<Text>, step: GroupStep, original: [Text], tag: Int) -> List<Text> {
+  match step {
+    :removed(at) => _ = groups.remove(at % groups.size)
+    :renamed(at) => groups[at % groups.size].insert(0, "New{tag} ")
+    :moved_last(at) => groups.push(groups.remove(at % groups.size))
+    :added => groups.insert(0, "Crew{tag}\nfishes: w; nets; May; 10\n")
+    :restored => return original
+    :saved => {}
+  }
+
+  groups
+}
+
+test "after any changes to the groups, just those of the last save that are gone are reported" (
+  steps: [GroupStep; 5],
+) {
+  set_time_limit(120s)
+  on_the_practice_map(() => {
+    hold_meeting("naf\r")
+    parts = map_text().split_text("group: ").map(part => "{part}")
+    var groups: List<Text> = parts[1..], saved_with = map_file.parse(map_text()).groups
+    for tag, step in steps {
+      groups = after_step(groups, step, parts[1..], tag)
+      write_file("bay.map", ([parts[0]] + groups).join("group: "))
+      if step is :saved {
+        hold_meeting("\rt \r")
+        saved_with = map_file.parse(map_text()).groups
+      }
+
+      told = saved_with
+        .filter(group => not map_text().contains("group: {group.name}\n"))
+        .map(group => gone(group.name))
+      expect next_notice() == if told.is_empty() { none } else { told.join(" ") }
+      expect run_command("--print bay.map bay.json").stderr
+        == told.map(line => "reserve: {line}\n").join("")
+    }
+  })
+}

@@ -24,6 +24,7 @@ None.
     out.
 13. Printing never makes or changes a file.
 14. A key held with Alt never changes a proposal or the limit.
+15. A group that was on the map at the last save never goes missing without her being told.
 
 ## Other rules that a user would notice
 - Nobody is stranded in a month when they don't fish anyway.
@@ -89,7 +90,8 @@ None.
   count as unsaved.
 - A run that only looked doesn't put back a proposals file that's removed.
 - `--print` writes the opening notice's reasons to standard error, each with its proposal, so that
-  rule 8 holds there too. They aren't on the sheet, and the exit code is still 0.
+  rule 8 holds there too. Groups that are gone come first, in their old order, as on the notice.
+  None of that is on the sheet, and the exit code is still 0.
 - A file that lists no proposals prints as it opens, with a blank Proposal 1.
 - A name is printed as the screen draws it: a tab becomes spaces, a line break starts a new line
   (except in the title), a direction mark is left out, and any other control character is `?`.

@@ -85,13 +85,19 @@ concerned, with:
 - each new kind of gear that it now covers;
 - each closure that has no room for a boat, whose edges the keys would refuse. It still counts.
 
-Enter or Esc goes on to the map. Reading the notice saves nothing, so a moved landmark or new gear
-is reported at every start until a change is saved. A closure with no room is reported until it's
-mended or removed. If a landmark or gear that a proposal uses is gone, the program won't start.
+Before any proposal, the notice names each group that was on the map at the last save and is gone.
+Groups go by name, so one that's renamed counts as gone. New groups, and changed grounds or catches,
+bring no notice.
+
+Enter or Esc goes on to the map. Reading the notice saves nothing, so a group that's gone, a moved
+landmark or new gear is reported at every start until a change is saved. A closure with no room is
+reported until it's mended or removed. If a landmark or gear that a proposal uses is gone, the
+program won't start.
 
 A proposals file from before this notice existed can't tell what the map was. Its closures keep just
-the gear that they list, and only those with no room are reported. So open it and save a change
-before you next correct the map. Earlier versions of the program can't read it after that.
+the gear that they list, and only those with no room are reported. One from before groups were
+recorded can't tell that a group is gone. So open an older file and save a change before you next
+correct the map. Earlier versions of the program can't read it after that.
 
 ## What's proved
 These hold for any map and any closures, whenever the code returns an answer. The proofs start once

@@ -10,7 +10,7 @@ import ./survey { Survey }
 import ./terms { Cursor }
 
 pub type Mode =
-  | showing_concerns(List<Concern>)
+  | showing_concerns(groups_gone: List<Text>, found: List<Concern>)
   | browsing
   | drawing(Draft)
   // Each tick changes the meeting at once, so Esc needs it as it was before them.
@@ -36,10 +36,18 @@ pub data App {
   save_problem: Text? = none,
 }
 
-// Opens on the map, unless there's something to tell about the proposals first.
+// Opens on the map, unless there's something to tell about the groups or the proposals first.
 pub fn App.new(take meeting: Meeting, at_last_save: Survey) -> App {
+  // Each group of the last save is still in the meeting, or it opens on a notice that lists it.
+  claim every name in at_last_save.groups {
+    (any group in result.meeting.chart.groups { group.name == name })
+      or (result.mode is :showing_concerns(listed, _) and listed.has(name))
+  }
+
+  groups_gone = at_last_save.groups_gone(meeting.chart)
   found = concerns.find(meeting.chart, at_last_save, meeting.proposals())
-  App { meeting, mode: if found.is_empty() { :browsing } else { :showing_concerns(found) } }
+  if groups_gone.is_empty() and found.is_empty() { return App { meeting } }
+  App { meeting, mode: :showing_concerns(groups_gone, found) }
 }
 
 // The proposal as it's on the screen, with the edge that's being drawn.

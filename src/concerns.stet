@@ -1,4 +1,4 @@
-// What the facilitator has to be told about the saved proposals before the meeting begins.
+// What the facilitator has to be told of the groups and the proposals before the meeting begins.
 import ./chart { Chart }
 import ./closure { Proposal }
 import ./meeting { Assessed }
@@ -85,3 +85,5 @@ pub fn Reason.sentence(self) -> Text {
     :no_room(at) => "Closure {at + 1} has no room for a boat. Mend its edges, or remove it."
   }
 }
+
+pub fn gone_sentence(group: Str) -> Text { "A group is no longer on the map: {group}." }

@@ -125,7 +125,11 @@ fn run(options: Options) -> ui.Ending {
 
 // A corrected map mustn't change what's printed without her being told. This goes to standard
 // error, since the sheet has only the words.
-fn log_notice(meeting: Meeting, found: [Concern]) {
+fn log_notice(groups_gone: [Text], meeting: Meeting, found: [Concern]) {
+  for name in groups_gone {
+    Log.line(system.unquoted_line("reserve: {concerns.gone_sentence(name)}"))
+  }
+
   for concern in found {
     heading = concern.heading(meeting.entries())
     for reason in concern.reasons {
@@ -144,7 +148,10 @@ fn print_sheet(options: Options) {
   claim never uses Stdout except [io.write_stdout]
 
   app = load(options).app
-  if app.mode is :showing_concerns(found) { log_notice(app.meeting, found) }
+  if app.mode is :showing_concerns(groups_gone, found) {
+    log_notice(groups_gone, app.meeting, found)
+  }
+
   io.write_stdout(sheet.text(app.meeting)) catch e {
     fail Failure { message: "can't print the sheet: {e}" }
   }

@@ -36,9 +36,19 @@ const help_text = """
 
 pub fn help() { ui.scroll("help", () => ui.text(help_text)) }
 
-pub fn opening_notice(entries: [Frozen<Assessed>], found: [Concern]) {
+pub fn opening_notice(groups_gone: [Text], entries: [Frozen<Assessed>], found: [Concern]) {
   ui.scroll("notice", () => ui.column(gap: 1, padding: (1, 1), () => {
-    ui.text("Check these proposals before you read them out.", style: warning_style)
+    if not groups_gone.is_empty() {
+      ui.text(
+        groups_gone.map(name => concerns.gone_sentence(name)).join("\n"),
+        style: warning_style,
+      )
+    }
+
+    if not found.is_empty() {
+      ui.text("Check these proposals before you read them out.", style: warning_style)
+    }
+
     for concern in found {
       ui.column(() => {
         ui.text(concern.heading(entries), style: heading_style)

@@ -84,6 +84,6 @@ test "a limit that couldn't have been set is refused" {
     .contains("limit")
 }
 
-test "a file with no limit doesn't mention one, so the version before can still read it" {
+test "a file with no limit doesn't mention one" {
   expect not encode(cove(), [elders()]).contains("limit")
 }

@@ -1,12 +1,15 @@
-// What the proposals depend on in a map. It's saved with them, to tell what's been corrected since.
+// What the meeting depends on in a map. It's saved with the proposals, to tell what's been
+// corrected since.
 import ./chart { Chart }
 import ./sight { Landmark, Square }
 
-pub data Survey { gear: List<Text>, landmarks: List<SurveyedLandmark> }
+// Older files have no `groups`.
+pub data Survey { gear: List<Text>, landmarks: List<SurveyedLandmark>, groups: List<Text> = [] }
 pub data SurveyedLandmark { name: Text, square: Square }
 
 pub fn of(chart: Chart) -> Survey {
   claim result.gear == chart.gear
+  claim every group in chart.groups { result.groups.has(group.name) }
 
   // Whichever landmark is moved later, and to wherever, the survey shows it.
   claim every earlier in chart.landmarks {
@@ -23,7 +26,17 @@ pub fn of(chart: Chart) -> Survey {
       name: mark.name,
       square: mark.square,
     }),
+    groups: chart.groups.map(group => group.name),
   }
+}
+
+// Returns the surveyed groups that aren't on the chart, in the survey's order.
+pub fn Survey.groups_gone(self, chart: Chart) -> List<Text> {
+  claim every name: Text {
+    result.has(name) == (@groups.has(name) and every group in chart.groups { group.name != name })
+  }
+
+  @groups.filter(name => not chart.groups.any(group => group.name == name))
 }
 
 pub fn Survey.has_elsewhere(self, landmark: Landmark) -> Bool {

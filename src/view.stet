@@ -32,7 +32,8 @@ pub fn show(edit app: App) {
 
 fn body(app: App, columns: Size, rows: Size, usual_rows: Int) {
   match app.mode {
-    :showing_concerns(found) => pages.opening_notice(app.meeting.entries(), found)
+    :showing_concerns(groups_gone, found) =>
+      pages.opening_notice(groups_gone, app.meeting.entries(), found)
     :browsing | :drawing(_) | :setting_terms(_, _) | :renaming(_) | :setting_limit(_) => {
       table_view.show(app, columns, rows, usual_rows)
     }
@@ -52,7 +53,7 @@ fn stranded(app: App, columns: Size) -> List<Text> {
         any text in result { text.ends_with(names) }
       }
     }
-  } else if app.mode is :showing_concerns(found) {
+  } else if app.mode is :showing_concerns(_, found) {
     every at, entry in app.meeting.entries() {
       if (at == app.meeting.position() or any concern in found { concern.position == at })
           and banner.names(entry.impact) is some(names) {
@@ -65,7 +66,7 @@ fn stranded(app: App, columns: Size) -> List<Text> {
 
   entries = match app.mode {
     :comparing => compare_view.visible(app.meeting, columns)
-    :showing_concerns(found) => named_with_notice(app.meeting, found)
+    :showing_concerns(_, found) => named_with_notice(app.meeting, found)
     else => return [banner.names(app.shown().impact) else return []]
   }
 

@@ -1,10 +1,11 @@
 import ./impact
+import ./map_file
 import ./samples { lagoon, plans, random_plans }
-import ./screens { bars_after, lagoon_screen }
+import ./screens { bars_after, bay_screen, cells, lagoon_screen }
 
 test "each bar is beside its own name, with the largest share first" {
   screen = lagoon_screen(plans(), "")
-  beside_the_map = screen.lines()[2..13].map(line => screens.cells(line, 46, 34))
+  beside_the_map = screen.lines()[2..13].map(line => cells(line, 46, 34))
   expect beside_the_map == [
     "Habitat protected",
     "Reef         ███████████▒▒···  80%",
@@ -66,14 +67,33 @@ test "the map shows every closure that's in season, and the chosen group's groun
 
 test "the map follows an edge before it's fixed" {
   expect map_row("sssm ", 2) == `░** /""//░`
-  expect screens.cells(lagoon_screen(plans(), "sssm ", (80, 25)).lines()[7], 18, 1) == "•"
+  expect cells(lagoon_screen(plans(), "sssm ", (80, 25)).lines()[7], 18, 1) == "•"
 }
 
 test "all of the selected closure's edges are on the map, and the selected one stands out" {
   // Its first edge runs down the map through A and B, and its second across it through C and D.
   for (keys, down, across) in [("\t", "•", "·"), ("\t\x1b[B", "·", "•")] {
     rows = lagoon_screen(plans(), keys, (80, 25)).lines()
-    expect screens.cells(rows[5], 18, 1) == down
-    expect screens.cells(rows[9], 0, 18) == across.repeat(18)
+    expect cells(rows[5], 18, 1) == down
+    expect cells(rows[9], 0, 18) == across.repeat(18)
   }
+}
+
+test "a reef that's five squares high is drawn on a map of 120 by 80" {
+  var rows = List.filled(80, ".".repeat(120))
+  for row in 41..46 { rows[row] = ".".repeat(40) + "*".repeat(30) + ".".repeat(50) }
+  rows[0] = "A{".".repeat(118)}B"
+  rows[79] = "C{".".repeat(118)}D"
+  landmarks = ["A", "B", "C", "D"].map(key => "landmark: {key} rock {key}\n").join("")
+  chart = map_file.parse("title: Sea\ngear: nets\n{landmarks}chart:\n  {rows.join("\n  ")}")
+  middle = screens.screen_on(chart, [], "").lines()[9..11].map(line => cells(line, 13, 10))
+  expect middle.has("*".repeat(10))
+}
+
+test "a closure of four squares is hatched while another is selected" {
+  screen = bay_screen("nad\rnbe\r")
+  beside_the_mosque = screen.lines()[3..5].map(line => cells(line, 10, 12))
+  expect beside_the_mosque.any(part => part.contains("/"))
+  expect ["Reef", "Seagrass", "Hand liners"].map(label => bars_after(screen, label)[0].percent)
+    == ["49%", "1%", "64%"]
 }

@@ -25,6 +25,7 @@ None.
 13. Printing never makes or changes a file.
 14. A key held with Alt never changes a proposal or the limit.
 15. A group that was on the map at the last save never goes missing without her being told.
+16. However small the map is drawn, no reef and no closed water is drawn as plain open water.
 
 ## Other rules that a user would notice
 - Nobody is stranded in a month when they don't fish anyway.
@@ -72,6 +73,8 @@ None.
   words have them all.
 - Where a character of the map spans several squares, it shows a ground if any of them is in it, and
   as lost if any of those is. Landmarks that would share a character are drawn side by side.
+- A character spans the squares whose middles are in it. Closed habitat is hatched on every other
+  character, and always where no closed character is beside it, so that it shows without color.
 - Esc twice at once is Alt-Esc, and does nothing. Keys that are pressed while the program is busy
   with a very large map reach it together, so an Esc among them is read as Alt for the next.
 - Undo goes back as far as the start of this run.

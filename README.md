@@ -10,6 +10,10 @@ share of each group's catch it displaces, and whether it leaves anyone with nowh
 The proposals are saved in the second file as they change, and are there the next time. The screen
 fits in 80 by 24, and a larger one shows more of the map's detail.
 
+Where one character spans several squares, it shows reef if any of them is reef, and otherwise
+seagrass if any is. It's drawn as closed if any water in it is closed in the months shown. So a small
+map overstates these areas. The bars and the words are exact.
+
 ## A first closure
 1. Press `n`, then `a` and `f`. The edge snaps to the line through the mosque and the white cliff.
    The arrows move a pointer that it snaps to instead, and Space closes the other side.
@@ -197,7 +201,8 @@ these rules. So is the notice itself: that it opens, shows the whole list, and r
 - **Meetings with corrections in between,** on the whole program, for random moves and new gear.
 - That Esc leaves no trace of an edge, a name, a limit or ticks.
 - That a key held with Alt changes nothing but what's being typed, for every key on every screen.
-- Snapping, refusing an edge that leaves no water, and drawing the map at any scale.
+- Snapping, and refusing an edge that leaves no water.
+- Drawing the map at any scale, with no reef, closed water, ground or landmark left off it.
 
 ## What's checked at run time
 Overflow and indexes that aren't proved safe are checked as the program runs. So, where they aren't

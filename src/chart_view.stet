@@ -32,8 +32,8 @@ table terrain_cell(terrain: Terrain) -> Cell {
   :seagrass => cell('"', 120, 29)
 }
 
-fn closed(under: Cell, is_hatched: Bool) -> Cell {
-  if is_hatched { return cell('/', 167, 88) }
+fn closed(under: Cell, has_hatching: Bool) -> Cell {
+  if has_hatching { return cell('/', 167, 88) }
   Cell { ..under, style: Style { ..under.style, background: closed_color } }
 }
 
@@ -81,6 +81,35 @@ fn Projection.position(self, square: Square) -> (Int, Int) {
   (whole((F64(square.column) + 0.5) / @scale), whole((F64(square.row) + 0.5) / @scale / 2.0))
 }
 
+// Returns the squares that each character spans, for the characters that have any.
+fn Projection.blocks(self, chart: Chart, frame: Frame) -> Map<(Int, Int), Block> {
+  across = spans(chart.columns(), frame.columns, @scale)
+  var blocks = Map<(Int, Int), Block>()
+  for row, (north, south) in spans(chart.rows(), frame.rows, @scale * 2.0) {
+    for column, (west, east) in across {
+      blocks[(column, row)] = Block { west, east, north, south }
+    }
+  }
+
+  blocks
+}
+
+// Returns the first and the last square of each character along one side of the map. A character
+// has the squares whose middles are in it, or failing that, the one that's under its own middle.
+fn spans(squares: Size, characters: Size, scale: F64) -> Map<Int, (Int, Int)> {
+  var found = Map<Int, (Int, Int)>()
+  for square in 0..squares {
+    found.get_or_insert(whole((F64(square) + 0.5) / scale), (square, square)).1 = square
+  }
+
+  for character in 0..characters {
+    under = whole((F64(character) + 0.5) * scale)
+    if under < squares and not found.has(character) { found[character] = (under, under) }
+  }
+
+  found
+}
+
 fn whole(coordinate: F64) -> Int {
   coordinate.floor().to_int() else panic("the scale is finite")
 }
@@ -95,12 +124,58 @@ fn Projection.is_on_line(self, edge: Edge, column: Int, row: Int) -> Bool {
   -reach < depth <= reach
 }
 
+// A rectangle of the chart's squares, from its first column and row to its last.
+data Block { west: Int, east: Int, north: Int, south: Int }
+
+fn Block.any_square(self, chart: Chart, is_wanted: fn(Square, Terrain) -> Bool) -> Bool {
+  for row in @north..=@south {
+    for column in @west..=@east {
+      if is_wanted(Square { column, row }, chart.terrain[row][column]) { return true }
+    }
+  }
+
+  false
+}
+
+// Habitat shows however little of it there is. At the map's edge, the character's middle may be
+// beyond its squares.
+fn Block.terrain(self, chart: Chart, middle: Square) -> Terrain {
+  if @any_square(chart, (_, terrain) => terrain == :reef) { return :reef }
+  if @any_square(chart, (_, terrain) => terrain == :seagrass) { return :seagrass }
+  chart.terrain[min(middle.row, @south)][min(middle.column, @east)]
+}
+
+fn Block.has_closed_water(self, chart: Chart, closures: [Closure]) -> Bool {
+  closures.any(area => {
+    area.is_in_force()
+      and area.edges.all(edge => @is_reached_by(edge))
+      and @any_square(chart, (square, terrain) => terrain != :land and area.contains(square))
+  })
+}
+
+// This saves trying every square of a large map against every closure, each time that it's drawn.
+fn Block.is_reached_by(self, edge: Edge) -> Bool {
+  [@north, @south].any(row => [@west, @east].any(column => edge.closes(Square { column, row })))
+}
+
+// Habitat shows through every other character of a closure. But a closed character with none beside
+// it is always hatched, or only its color would tell.
+fn is_hatched(terrain: Terrain, column: Int, row: Int, shut: Set<(Int, Int)>) -> Bool {
+  beside = [(column - 1, row), (column + 1, row), (column, row - 1), (column, row + 1)]
+  terrain is :water | :land or (column + row) % 2 == 0 or not beside.any(place => shut.has(place))
+}
+
 pub fn draw(edit frame: Frame, chart: Chart, layers: Layers) {
   if frame.columns == 0 or frame.rows == 0 { return }
 
   projection = Projection.fit(chart, frame)
   grounds = layers.grounds.map(ground => (ground, Set.of(ground.squares)))
   in_season = layers.closures.filter(area => layers.months.any(month => area.months.has(month)))
+  blocks = projection.blocks(chart, frame)
+  shut = Set.of(blocks.filter_map((place, block) => {
+    if block.has_closed_water(chart, in_season) { place } else { none }
+  }))
+
   ground_marks = marks_of_grounds(projection, layers)
   for row in 0..frame.rows {
     for column in 0..frame.columns {
@@ -113,10 +188,10 @@ pub fn draw(edit frame: Frame, chart: Chart, layers: Layers) {
 
       var drawn = ground_cell(fished.has(true))
       if fished.is_empty() {
-        terrain = chart.terrain_at(square) else continue
+        terrain = (blocks.get((column, row)) else continue).terrain(chart, square)
         drawn = terrain_cell(terrain)
-        if terrain != :land and impact.is_protected(square, in_season) {
-          drawn = closed(drawn, terrain == :water or (column + row) % 2 == 0)
+        if shut.has((column, row)) {
+          drawn = closed(drawn, is_hatched(terrain, column, row, shut))
         }
       }
 

@@ -5,6 +5,7 @@ import ./app { App }
 import ./chart { Chart, Group }
 import ./closure { Proposal }
 import ./impact { Loss }
+import ./map_file
 import ./meeting { Meeting }
 import ./samples { lagoon, plans }
 import ./screens { cells, lagoon_screen, render, screen_on, unwrapped }
@@ -158,4 +159,24 @@ test "however full the screen is, it has NOT SAVED, what a key did, and the hint
     screen = unsaved_screen(chart, keys, size)
     expect screen.contains("NOT SAVED: the disk is full") and screen.contains(told)
   }
+}
+
+test "under a tall banner, the bars that are left out are counted, and the tie is told" {
+  households = List.filled_by(16, at => {
+    "group: Household {at + 1} of the north shore\nfishes: w; gleaning; all year; 10\n"
+  })
+
+  chart = map_file.parse(samples.practice_map.utf8_lossy() + households.join(""))
+  screen = screen_on(chart, [], "ndg \rl50\r")
+  expect beside_the_map(screen, 80)
+    .contains("catch displaced and 21 more in the comparison 16 groups tie for giving up the most.")
+
+  banner = unwrapped(screen.cut_text("Kelapa Bay ·").0)
+  expect banner.count("Household") == 16 and banner.contains("Gleaners (Nov-Mar), Trap setters")
+}
+
+test "a long list of landmarks or gear doesn't push the count of bars off the screen" {
+  var chart = with_landmarks(lagoon(), 31)
+  chart.gear.append(List.filled_by(70, at => "gear number {at}"))
+  expect screen_on(chart, plans(), each("m", "t")).contains("and 4 more in the comparison")
 }

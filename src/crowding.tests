@@ -1,6 +1,7 @@
 // What the meeting can still read when names are long, or there's too much for the screen.
 import random
 import extra/term_ui as ui
+import extra/tui { Run }
 import ./app { App }
 import ./chart { Chart, Group }
 import ./closure { Proposal }
@@ -179,4 +180,44 @@ test "a long list of landmarks or gear doesn't push the count of bars off the sc
   var chart = with_landmarks(lagoon(), 31)
   chart.gear.append(List.filled_by(70, at => "gear number {at}"))
   expect screen_on(chart, plans(), each("m", "t")).contains("and 4 more in the comparison")
+}
+
+// Returns the rows that the map and the bars share, between the title and what's below the map.
+fn rows_of_the_table(screen: Str) -> List<Text> {
+  rows = (screen.cut_text(" (1 of ").1 else panic("there's no title")).lines()[1..]
+  below = ["Over the", "Nobody is", "Closure ", "Closing ", "NOT SAVED", "…"]
+  end = rows.find_where(row => below.any(start => row.starts_with(start))) else panic("{screen}")
+  rows[..end].map(row => "{row}")
+}
+
+test "however full the screen is, the count comes first, then the verdict, and then the habitat" (
+  seed: u64,
+) {
+  set_time_limit(120s)
+  var chance = random.new(seed)
+  var chart = with_landmarks(village(1 + chance.below(24), edit chance), chance.below(32))
+  chart.gear.append(List.filled_by(chance.below(50), at => "gear number {at}"))
+  (columns, rows) = (80 + chance.below(23), 16 + chance.below(16))
+  limit = ["", "l50\r"][chance.below(2)]
+  effects = impact.assess(chart, plans()[0].closures)
+  tied = effects.hardest_hit().size
+  var verdicts = [words.verdict(effects)].map(verdict => verdict)
+  if tied > 1 { verdicts.push("{tied} groups tie for giving up the most.") }
+  needed = verdicts.map(text => 1 + tui.wrap([Run { text }], 34).size)
+
+  for keys in ["", "m", "t"] {
+    shared = rows_of_the_table(unsaved_screen(chart, limit + keys, (columns, rows)))
+    panel = beside_the_map(shared.join("\n"), columns) + " "
+    left_out = effects.losses.count(loss => not panel.contains(with_share(loss)))
+    expect panel.contains("and {left_out} more in the comparison") == (left_out > 0)
+    expect not panel.contains("…")
+
+    is_told = verdicts.any(verdict => panel.ends_with("{verdict} "))
+    expect is_told == needed.any(height => height <= shared.size)
+    if not is_told {
+      expect not panel.contains("Habitat") and not panel.contains("give")
+    }
+
+    if needed.all(height => height + 6 <= shared.size) { expect panel.contains("in part Share") }
+  }
 }

@@ -26,6 +26,7 @@ None.
 14. A key held with Alt never changes a proposal or the limit.
 15. A group that was on the map at the last save never goes missing without her being told.
 16. However small the map is drawn, no reef and no closed water is drawn as plain open water.
+17. Groups' bars that are left out beside the map are always counted.
 
 ## Other rules that a user would notice
 - Nobody is stranded in a month when they don't fish anyway.
@@ -71,6 +72,10 @@ None.
 - If the groups' bars don't all fit beside the map, those that lose least are left out and counted,
   and a long list of groups that tie for giving up the most is counted too. The comparison and the
   words have them all.
+- Where rows are short beside the map, they go first to that count, then to who gives up the most,
+  which is said whole or not at all, then to the groups' heading, the habitat and the groups' bars.
+  The habitat loses its key first, then the seagrass, and then the reef. What's below the map is cut
+  short only to leave a row for the count.
 - Where a character of the map spans several squares, it shows a ground if any of them is in it, and
   as lost if any of those is. Landmarks that would share a character are drawn side by side.
 - A character spans the squares whose middles are in it. Closed habitat is hatched on every other

@@ -12,40 +12,77 @@ const percent_columns = 5
 // them.
 const verdict_rows = 3
 
-pub fn show(effects: Impact, columns: Size) {
-  heading("Habitat protected")
-  labeled("Reef", columns, for_cover(effects.reef, bar_columns(columns)))
-  labeled("Seagrass", columns, for_cover(effects.seagrass, bar_columns(columns)))
-  ui.label("█ all year, all gear  ▒ in part", style: Style { dim: true })
-  ui.label("")
-  heading("Share of catch displaced")
-  ui.with_size((_, rows) => show_losses(effects, columns, rows))
+// Where rows are short, they go first to counting the bars that are left out, then to the verdict,
+// the groups' heading and the habitat, and last to the groups' bars.
+pub fn show(effects: Impact, columns: Size, rows: Size) {
+  losses = effects.ranked_losses()
+  heights = losses.map(loss => labeled_height(loss.group, columns))
+  below_count = rows - min(losses.size, 1)
+  unused = rows - habitat_heights(columns).sum() - 1 - heights.sum()
+  verdict = choose_verdict(effects, columns, min(below_count, max(unused, verdict_rows)))
+  spare = below_count - text_height(verdict, columns)
+
+  // Part of a verdict could mislead, so it's whole or it's left out.
+  if spare < 0 { return show_losses(losses, heights, columns, rows) }
+
+  var rows_left = rows - text_height(verdict, columns)
+  if spare > 0 {
+    rows_left -= show_habitat(effects, columns, spare - 1) + 1
+    heading("Share of catch displaced")
+  }
+
+  show_losses(losses, heights, columns, rows_left)
+  ui.text(verdict, style: Style { color: :yellow })
+}
+
+// Counts the groups that tie, if naming them would take more than `rows`.
+fn choose_verdict(effects: Impact, columns: Size, rows: Int) -> Text {
+  named = words.verdict(effects)
+  tied = effects.hardest_hit().size
+  if tied <= 1 or text_height(named, columns) <= rows { return named }
+  "{tied} groups tie for giving up the most."
+}
+
+// The habitat's parts are its heading with the reef, the seagrass, their key and a blank row.
+fn habitat_heights(columns: Size) -> List<Int> {
+  [1 + labeled_height("Reef", columns), labeled_height("Seagrass", columns), 1, 1]
+}
+
+// Shows the first parts, as many as fit, and returns the rows that they take.
+fn show_habitat(effects: Impact, columns: Size, rows: Int) -> Int {
+  heights = habitat_heights(columns)
+  parts = count_that_fit(heights, rows)
+  if parts > 0 {
+    heading("Habitat protected")
+    labeled("Reef", columns, for_cover(effects.reef, bar_columns(columns)))
+  }
+
+  if parts > 1 {
+    labeled("Seagrass", columns, for_cover(effects.seagrass, bar_columns(columns)))
+  }
+
+  if parts > 2 {
+    ui.label("█ all year, all gear  ▒ in part", style: Style { dim: true })
+  }
+
+  if parts > 3 { ui.label("") }
+  heights[..parts].sum()
 }
 
 // The groups are ranked, so if they don't all fit, it's those that lose least that are left out.
-fn show_losses(effects: Impact, columns: Size, rows: Size) {
-  losses = effects.ranked_losses()
-  heights = losses.map(loss => labeled_height(loss.group, columns))
-  tied = effects.hardest_hit().size
-  var verdict = words.verdict(effects)
-  if tied > 1 and text_height(verdict, columns) > max(rows - heights.sum(), verdict_rows) {
-    verdict = "{tied} groups tie for giving up the most."
-  }
-
-  shown = count_that_fit(heights, rows - text_height(verdict, columns))
+// Then one of the rows is for saying so.
+fn show_losses(losses: [Loss], heights: [Int], columns: Size, rows: Int) {
+  shown = if heights.sum() <= rows { losses.size } else { count_that_fit(heights, rows - 1) }
   for loss in losses.first_items(shown) {
     labeled(loss.group, columns, for_loss(loss, bar_columns(columns)))
   }
 
   if shown < losses.size { ui.label("and {losses.size - shown} more in the comparison") }
-  ui.text(verdict, style: Style { color: :yellow })
 }
 
-// Unless they all fit, this leaves a row for saying so.
 fn count_that_fit(heights: [Int], rows: Int) -> Size {
-  if heights.sum() <= rows { return heights.size }
   var count = 0
-  while count < heights.size and heights[..=count].sum() < rows { count += 1 }
+  while count < heights.size and heights[..=count].sum() <= rows { count += 1 }
   count
 }
 

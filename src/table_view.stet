@@ -23,10 +23,17 @@ pub fn show(app: App, columns: Size, rows: Size, usual_rows: Int) {
   bar_columns = min(max(columns / 3, 34), columns / 2)
   ui.row(height: :fill, gap: 1, () => {
     ui.with_size((_, room) => map(app, min(map_rows, room)))
-    ui.column(width: :fixed(bar_columns), () => bars.show(app.shown().impact, bar_columns))
+    ui.with_size(width: :fixed(bar_columns), (_, room) => {
+      bars.show(app.shown().impact, bar_columns, room)
+    })
   })
 
-  var rows_left = rows - map_rows
+  // However long its lists are, this leaves a row for counting the bars.
+  ui.column(height: :at_most(max(rows - 1, 0)), () => below_map(app, columns, rows - map_rows))
+}
+
+fn below_map(app: App, columns: Size, rows: Int) {
+  var rows_left = rows
   if app.meeting.limit() is some(most) {
     limit_row.show_on_one_row(app.shown().impact, most, columns)
     rows_left -= 1

@@ -221,3 +221,14 @@ test "however full the screen is, the count comes first, then the verdict, and t
     if needed.all(height => height + 6 <= shared.size) { expect panel.contains("in part Share") }
   }
 }
+
+test "groups whose names begin alike are told apart above the map" {
+  var chart = samples.kelapa_bay()
+  chart.groups[0].name = "Women gleaners of Kelapa North"
+  chart.groups[1].name = "Women gleaners of Kelapa South"
+  for (keys, last_word) in [("g", "North"), ("gg", "South")] {
+    heading = screen_on(chart, [], keys).lines()[2..4].map(row => cells(row, 0, 45))
+    expect heading.map(row => row.trim_end())
+      == ["All year: grounds of Women gleaners of Kelapa", last_word]
+  }
+}

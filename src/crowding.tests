@@ -232,3 +232,22 @@ test "groups whose names begin alike are told apart above the map" {
       == ["All year: grounds of Women gleaners of Kelapa", last_word]
   }
 }
+
+// Returns the words above the map, and whatever of the map is below them.
+fn left_of_the_bars(screen: Str, columns: Size) -> Text {
+  unwrapped(rows_of_the_table(screen).map(row => cells(row, 0, columns - 35)).join(" "))
+}
+
+test "however full the screen is, the map's heading has the group's whole name" (seed: u64) {
+  set_time_limit(120s)
+  var chance = random.new(seed)
+  var chart = with_landmarks(village(1 + chance.below(24), edit chance), chance.below(32))
+  chart.gear.append(List.filled_by(chance.below(50), at => "gear number {at}"))
+  chart.groups[0].name = random_name("of", edit chance) + " " + chart.groups[0].name
+  (columns, rows) = (80 + chance.below(23), 16 + chance.below(16))
+  (months, season) = [("", "All year"), ("s".repeat(9), "September")][chance.below(2)]
+  for keys in ["", "l50\r", "m", "t", "r"] {
+    expect left_of_the_bars(unsaved_screen(chart, "g{months}{keys}", (columns, rows)), columns)
+      .starts_with("{season}: grounds of {chart.groups[0].name}")
+  }
+}

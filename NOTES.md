@@ -65,9 +65,9 @@ None.
   are exactly on its edges.
 - Stranded groups are named in a banner on every screen, for each proposal that's on that screen. If
   the names need more than half of it, the banner turns a page every 4 seconds.
-- A group's name is never cut: if it doesn't fit beside its bar or its months, it goes above them. A
-  proposal's name is cut only if it needs more than the title's row, or than five rows of the
-  comparison.
+- A group's name is never cut: if it doesn't fit beside its bar or its months, it goes above them,
+  and the heading above the map takes more rows from the map. A proposal's name is cut only if it
+  needs more than the title's row, or than five rows of the comparison.
 - The comparison goes by pages, and fills a short last page with the proposals just before it.
 - If the groups' bars don't all fit beside the map, those that lose least are left out and counted,
   and a long list of groups that tie for giving up the most is counted too. The comparison and the
@@ -75,7 +75,7 @@ None.
 - Where rows are short beside the map, they go first to that count, then to who gives up the most,
   which is said whole or not at all, then to the groups' heading, the habitat and the groups' bars.
   The habitat loses its key first, then the seagrass, and then the reef. What's below the map is cut
-  short only to leave a row for the count.
+  short only to leave room for the count and the map's heading.
 - Where a character of the map spans several squares, it shows a ground if any of them is in it, and
   as lost if any of those is. Landmarks that would share a character are drawn side by side.
 - A character spans the squares whose middles are in it. Closed habitat is hatched on every other

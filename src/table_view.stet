@@ -19,17 +19,21 @@ const selected_style = Style { color: :yellow, bold: true }
 // `usual_rows` is what `rows` is when only the map's own hints are below. The map is sized by that,
 // with a row to spare for the limit or a notice, so that it holds still as those come and go.
 pub fn show(app: App, columns: Size, rows: Size, usual_rows: Int) {
-  map_rows = max(usual_rows - detail_rows - 1, 0)
   bar_columns = min(max(columns / 3, 34), columns / 2)
+  heading_rows = tui.wrap([Run { text: map_heading(app) }], max(columns - bar_columns - 1, 0)).size
+  map_rows = max(usual_rows - detail_rows - 1, heading_rows)
   ui.row(height: :fill, gap: 1, () => {
-    ui.with_size((_, room) => map(app, min(map_rows, room)))
+    ui.with_size((_, room) => map(app, min(map_rows, room), heading_rows))
     ui.with_size(width: :fixed(bar_columns), (_, room) => {
       bars.show(app.shown().impact, bar_columns, room)
     })
   })
 
-  // However long its lists are, this leaves a row for counting the bars.
-  ui.column(height: :at_most(max(rows - 1, 0)), () => below_map(app, columns, rows - map_rows))
+  // However long its lists are, this leaves the heading its rows, and so one for counting the bars.
+  ui.column(
+    height: :at_most(max(rows - heading_rows, 0)),
+    () => below_map(app, columns, rows - map_rows),
+  )
 }
 
 fn below_map(app: App, columns: Size, rows: Int) {
@@ -55,13 +59,18 @@ fn below_map(app: App, columns: Size, rows: Int) {
   ui.column(height: :fixed(height), () => closure_details(app, area, height - 1))
 }
 
-fn map(app: App, rows: Size) {
+fn map_heading(app: App) -> Text {
   season = app.shown_month?.title else "All year"
-  group = app.group()
+  if app.group() is some(shown) { "{season}: grounds of {shown.name}" } else { "{season}" }
+}
+
+fn map(app: App, rows: Size, heading_rows: Size) {
   ui.column(height: :fixed(rows), () => {
-    ui.label(if group is some(shown) { "{season}: grounds of {shown.name}" } else { "{season}" })
-    ui.canvas((edit frame) => chart_view.draw(edit frame, app.meeting.chart, layers(app)))
-    ui.styled_text(chart_view.legend(group is not none), wraps: false)
+    ui.text(map_heading(app))
+    if rows > heading_rows {
+      ui.canvas((edit frame) => chart_view.draw(edit frame, app.meeting.chart, layers(app)))
+      ui.styled_text(chart_view.legend(app.shown_group is not none), wraps: false)
+    }
   })
 }
 

@@ -77,15 +77,16 @@ hold_meeting([
 assert len(json.loads(Path("ocean.json").read_text())["proposals"][0]["closures"]) == 13
 assert json.loads(Path("ocean.json").read_text())["limit"] == 1
 
-# This map has a new kind of gear, and its landmarks are drawn afresh.
+# This map has a new kind of gear, its landmarks are drawn afresh, and its last group is cut off.
 GEAR.append("lamps")
-Path("ocean.map").write_text(map_text())
-hold_meeting([("", "moved:"), ("\x1b[6~", "lamps."), ("\r", "Reef")])
+Path("ocean.map").write_text(map_text().split("group: Crew29")[0])
+hold_meeting([("", "Crew29."), ("\x0c", "moved:"), ("\x1b[6~", "lamps."), ("\r", "Reef")])
 
 start = time.monotonic()
 printed = print_sheet("ocean.map", "ocean.json")
 print(f"--print: {time.monotonic() - start:.2f} s, {len(printed.stdout)} bytes")
 assert printed.returncode == 0 and b"moved:" in printed.stderr
+assert printed.stderr.startswith(b"reserve: A group is no longer on the map: Crew29.\n")
 lines = printed.stdout.decode().splitlines()
 assert [line for line in lines if line.startswith("Plan")] == [
     f"Plan{n} has {13 if n == 0 else 12} closures." for n in range(8)

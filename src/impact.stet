@@ -170,7 +170,7 @@ fn cover(chart: Chart, habitat: Terrain, closures: [Closure]) -> Cover {
   }
 }
 
-pub fn is_protected(square: Square, closures: [Closure]) -> Bool {
+fn is_protected(square: Square, closures: [Closure]) -> Bool {
   claim result == rules.is_covered(square, closures)
 
   closures.any(closure => closure.is_in_force() and closure.contains(square))

@@ -11,8 +11,8 @@ The proposals are saved in the second file as they change, and are there the nex
 fits in 80 by 24, and a larger one shows more of the map's detail.
 
 Where one character spans several squares, it shows reef if any of them is reef, and otherwise
-seagrass if any is. It's drawn as closed if any water in it is closed in the months shown. So a small
-map overstates these areas. The bars and the words are exact.
+seagrass if any is. It's drawn as closed if any water in it is closed in the months shown. So a
+small map overstates these areas. The bars and the words are exact.
 
 ## A first closure
 1. Press `n`, then `a` and `f`. The edge snaps to the line through the mosque and the white cliff.
@@ -28,7 +28,8 @@ map overstates these areas. The bars and the words are exact.
 
 A key that's held with Alt does nothing, except that it may edit a name or a limit that's being
 typed, as Alt-Backspace deletes a word. A terminal can't tell it from Esc and that key sent
-together, so those are treated alike. Esc, and another key a quarter of a second later, are two keys.
+together, so those are treated alike. Esc, and another key a quarter of a second later, are two
+keys.
 
 ## The hardest months
 The bars are yearly, and a small yearly share can hide a month with almost nothing left. `h` shows
@@ -181,15 +182,20 @@ yet, and reading the limit that's typed.
 - The list that's made for the notice has each moved landmark that a proposal's edges use, and each
   new kind of gear that it covers. It has just those closures that fail the check for room for a
   boat. That check itself is only tested.
+- If a group that was recorded at the last save isn't on the map, the meeting begins at the notice,
+  and the list that's made for it has that group.
 
-It's only tested that the file records the map's gear and landmarks, and that loading it applies
-these rules. So is the notice itself: that it opens, shows the whole list, and reports nothing else.
+It's only tested that the file records the map's gear, landmarks and groups, and that loading it
+applies these rules. So is the notice itself: that it opens for a proposal, shows the whole list in
+order, and reports nothing else.
 
 ## What's only tested
 - **The screen.** No proof reaches it. Tests read the bars, the banner and the words back off it,
   beside the map and on each page of the comparison, for set and for random proposals. They also
   try long names, and more groups and landmarks than there's room for. They read the table of months
   too, and check that its marks, the map's row, the comparison and the words all agree with it.
+- **That a crowded screen** counts the bars that it leaves out, says whole who gives up the most
+  wherever there's room, and has the group's whole name above the map, for random crowds and sizes.
 - **That the practice map holds still,** for random keys on screens of 80 by 24 and larger.
 - **That the words mean what the bars count.** A listener, who has only the map and the text on the
   screen, has to redraw the same closures and get the same figures. It's also tried on every set of
@@ -198,9 +204,11 @@ these rules. So is the notice itself: that it opens, shows the whole list, and r
   names with control characters. Printing is also tried during a meeting and on a narrow terminal.
 - **Saving** the proposals and the limit, with a failing disk, a power cut and two programs on one
   file, and the proposals with a file that's removed or replaced.
-- **Meetings with corrections in between,** on the whole program, for random moves and new gear.
+- **Meetings with corrections in between,** on the whole program, for random moves, new gear and
+  changes to the groups.
 - That Esc leaves no trace of an edge, a name, a limit or ticks.
-- That a key held with Alt changes nothing but what's being typed, for every key on every screen.
+- That a key held with Alt changes nothing but what's being typed, on every screen, for each key
+  of ASCII, the arrows and the other editing keys.
 - Snapping, and refusing an edge that leaves no water.
 - Drawing the map at any scale, with no reef, closed water, ground or landmark left off it.
 

@@ -1,25 +1,12 @@
 // These tests hold one meeting after another, and correct the map in between.
 import server/scenarios { HostProcess, read_file, run_command, write_file }
 import ./listener
-import ./machine { press, quit, screen_of }
-import ./main
+import ./machine { hold_meeting, on_the_practice_map, press, quit, screen_of, start_table }
 import ./map_file
 import ./samples { practice_map }
 import ./screens { unwrapped }
 
 with scenarios
-
-fn on_the_practice_map(scene: fn()) {
-  scenarios.run(main.main, autostart: false, files: [("bay.map", practice_map)], scene)
-}
-
-fn start_table() -> HostProcess { machine.start_on("bay.map bay.json", "Kelapa Bay") }
-
-fn hold_meeting(keys: Str) {
-  table = start_table()
-  press(table, keys)
-  expect quit(table) == 0
-}
 
 fn map_text() -> Text { read_file("bay.map") else panic("there's no map") }
 

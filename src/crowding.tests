@@ -167,7 +167,7 @@ test "under a tall banner, the bars that are left out are counted, and the tie i
     "group: Household {at + 1} of the north shore\nfishes: w; gleaning; all year; 10\n"
   })
 
-  chart = map_file.parse(samples.practice_map.utf8_lossy() + households.join(""))
+  chart = map_file.parse(samples.practice_map + households.join(""))
   screen = screen_on(chart, [], "ndg \rl50\r")
   expect beside_the_map(screen, 80)
     .contains("catch displaced and 21 more in the comparison 16 groups tie for giving up the most.")

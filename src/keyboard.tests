@@ -1,16 +1,15 @@
 // Keys that are held with Alt, which a terminal sends as Esc and the key together. These tests run
 // the whole program, since it's main that chooses how the terminal's bytes are read.
 import server/scenarios { HostProcess, read_file, run_command, wait, write_file }
-import ./machine { press, quit, screen_of }
-import ./main
+import ./machine { on_the_practice_map, press, quit, screen_of, start_table }
 import ./samples { practice_map }
 
 with scenarios
 
 // Runs the scene once a closure of two edges has been drawn and saved.
 fn with_two_edges(scene: fn(HostProcess)) {
-  scenarios.run(main.main, autostart: false, files: [("bay.map", practice_map)], () => {
-    table = machine.start_on("bay.map bay.json", "Kelapa Bay")
+  on_the_practice_map(() => {
+    table = start_table()
     press(table, "ndf\reag\r")
     scene(table)
   })

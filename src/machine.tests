@@ -1,6 +1,21 @@
 // Works a table that's running as a process on a simulated machine, at 80 by 24.
 import extra/tui
 import server/scenarios { HostProcess, becomes_true, start_command, wait }
+import ./main
+import ./samples { practice_map }
+
+// The machine has the practice map in bay.map, and no proposals file yet.
+pub fn on_the_practice_map(scene: fn()) {
+  scenarios.run(main.main, autostart: false, files: [("bay.map", practice_map)], scene)
+}
+
+pub fn start_table() -> HostProcess { start_on("bay.map bay.json", "Kelapa Bay") }
+
+pub fn hold_meeting(keys: Str) {
+  table = start_table()
+  press(table, keys)
+  expect quit(table) == 0
+}
 
 // Returns once the map's title is on the screen.
 pub fn start_on(files: Str, title: Str) -> HostProcess {

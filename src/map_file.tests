@@ -1,4 +1,4 @@
-import ./samples { cove, cove_text }
+import ./samples { cove, cove_text, practice_map }
 
 // Returns what's said about the sample map after one edit.
 fn complaint(before: Str, after: Str) -> Text {
@@ -77,7 +77,5 @@ test "a damaged map is read or refused, and never crashes" (at: u16, cut: u8, ad
   start = at % cove_text.size
   _ = parse(cove_text[..start] + added + cove_text[min(start + cut, cove_text.size)..]) catch _ {}
 }
-
-const practice_map: Str = embed "../maps/kelapa-bay.map"
 
 test "the practice map is valid" { expect parse(practice_map).groups.size == 5 }

@@ -1,10 +1,8 @@
 // These tests hold a meeting over the practice map, and then run main with --print.
 import server/scenarios {
-  CommandResult, HostProcess, read_file, remove_file, run_command, start_command, write_file,
+  CommandResult, read_file, remove_file, run_command, start_command, write_file,
 }
-import ./machine { press, quit }
-import ./main
-import ./samples { practice_map }
+import ./machine { hold_meeting, on_the_practice_map, press, quit, start_table }
 
 with scenarios
 
@@ -34,18 +32,6 @@ const first_sheet = """
   At worst, Trap setters would give up 60% of a month's catch, from the start of October to the end of April.
 
   """
-
-fn on_the_practice_map(scene: fn()) {
-  scenarios.run(main.main, autostart: false, files: [("bay.map", practice_map)], scene)
-}
-
-fn start_table() -> HostProcess { machine.start_on("bay.map bay.json", "Kelapa Bay") }
-
-fn hold_meeting(keys: Str) {
-  table = start_table()
-  press(table, keys)
-  expect quit(table) == 0
-}
 
 fn printed() -> Text {
   result = run_command(print_command)

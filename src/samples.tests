@@ -78,10 +78,10 @@ pub fn lagoon() -> Chart {
   map_file.parse(lagoon_text) catch e { panic("{e.message}") }
 }
 
-pub const practice_map: [u8] = embed "../maps/kelapa-bay.map"
+pub const practice_map: Str = embed "../maps/kelapa-bay.map"
 
 pub fn kelapa_bay() -> Chart {
-  map_file.parse(practice_map.utf8_lossy()) catch e { panic("{e.message}") }
+  map_file.parse(practice_map) catch e { panic("{e.message}") }
 }
 
 // Each side is two letters of the chart's landmarks. "AB" closes the west, and "BA" the east.

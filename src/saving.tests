@@ -186,9 +186,8 @@ test "after any mishaps, the proposals are soon in the file, or else the screen 
 }
 
 test "Esc takes ticks back off the screen and out of the file, and leaves none to undo" {
-  on_a_machine(() => {
-    write_file("bay.map", samples.practice_map)
-    table = machine.start_on("bay.map bay.json", "Kelapa Bay")
+  machine.on_the_practice_map(() => {
+    table = machine.start_table()
     press(table, "naf\r")
     saved = read_file("bay.json")
     press(table, "t \x1b[C ")

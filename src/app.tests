@@ -4,15 +4,11 @@ import extra/term_ui as ui
 import ./closure { Proposal }
 import ./limit { Limit }
 import ./samples { area_on, lagoon, plans }
-import ./screens { lagoon_screen, render }
+import ./screens { desk_on, lagoon_screen, meeting_after }
 import ./sight { Square }
-import ./view
 
 fn proposals_after(keys: Str) -> List<Proposal> {
-  var app = App { meeting: Meeting.new(lagoon(), plans()) }, session = ui.Session.new((80, 24))
-  session.send_keys(keys, uses_alt: false)
-  _ = render(edit session, edit app)
-  app.meeting.proposals()
+  meeting_after(lagoon(), plans(), keys).proposals()
 }
 
 // The sample proposals, with another closure in place of the first one's second.
@@ -65,13 +61,10 @@ test "looking changes nothing, and nor does an edge or a name that's given up" {
 
 test "the comparison highlights the current proposal, which is the one that Enter goes back to" {
   at = each(0..7)
-  var app = App { meeting: Meeting.new(lagoon(), plans()) }, session = ui.Session.new((80, 24))
-  session.send_keys("c" + "\x1b[C".repeat(at))
-  frame = session.render((edit provider) => with ui.View = edit provider { view.show(edit app) })
-  expect ui.highlighted_text(frame).lines()[1].trim() == plans()[at].name
-
-  session.send_keys("\r")
-  expect render(edit session, edit app).contains("Lagoon · {plans()[at].name} (")
+  var desk = desk_on(lagoon(), plans())
+  _ = desk.press("c" + "\x1b[C".repeat(at))
+  expect ui.highlighted_text(desk.frame()).lines()[1].trim() == plans()[at].name
+  expect desk.press("\r").contains("Lagoon · {plans()[at].name} (")
 }
 
 test "both sides of one sight line don't make a closure" {
@@ -97,31 +90,28 @@ fn moorings(area: Closure) -> List<Size> {
 
 test "a closure has room for a boat, and an edge is fixed if it leaves a whole square" (seed: u64) {
   set_time_limit(120s)
-  var app = App { meeting: Meeting.new(lagoon(), []) }, session = ui.Session.new((80, 24))
-  var chance = random.new(seed)
-  session.send_keys("n\r")
+  var desk = desk_on(lagoon(), []), chance = random.new(seed)
+  _ = desk.press("n\r")
   for _ in 0..12 {
     var letters = ["a", "b", "c", "d", "e"]
     chance.shuffle(edit letters)
     start = ["n", "e", "e", "m"][chance.below(4)]
-    session.send_keys("{start}{letters[0]}{letters[1]}{" ".repeat(chance.below(2))}\r")
-    _ = render(edit session, edit app)
-    if app.mode is :drawing(refused) {
+    _ = desk.press("{start}{letters[0]}{letters[1]}{" ".repeat(chance.below(2))}\r")
+    if desk.app.mode is :drawing(refused) {
       expect not moorings(refused.closure()).has(9)
-      app.mode = :browsing
+      desk.app.mode = :browsing
     }
 
-    for area in app.meeting.closures() { expect moorings(area).sum() > 0 }
+    for area in desk.app.meeting.closures() { expect moorings(area).sum() > 0 }
   }
 }
 
 // Returns the screen and the proposals after these keys, and after each of four presses of u.
 fn way_back_after(keys: Str) -> List<(Text, List<Proposal>)> {
-  var app = App { meeting: Meeting.new(lagoon(), plans()) }, session = ui.Session.new((80, 24))
+  var desk = desk_on(lagoon(), plans())
   List.filled_by(5, presses => {
-    session.send_keys(if presses == 0 { keys } else { "u" }, uses_alt: false)
-    screen = render(edit session, edit app)
-    (screen, app.meeting.proposals())
+    screen = desk.press(if presses == 0 { keys } else { "u" })
+    (screen, desk.app.meeting.proposals())
   })
 }
 
@@ -149,11 +139,8 @@ test "Enter and t keep the ticks, which u takes back one at a time" {
 
 // Returns the limit and the number of closures, after these keys on the practice map.
 fn limit_and_closures_after(keys: Str) -> (Limit?, Size) {
-  var app = App { meeting: Meeting.new(samples.kelapa_bay(), []) }
-  var session = ui.Session.new((80, 24))
-  session.send_keys(keys, uses_alt: false)
-  _ = render(edit session, edit app)
-  (app.meeting.limit(), app.meeting.closures().size)
+  meeting = meeting_after(samples.kelapa_bay(), [], keys)
+  (meeting.limit(), meeting.closures().size)
 }
 
 test "an answer that isn't a limit is refused with the reason, and changes nothing" {

@@ -1,10 +1,12 @@
 import ./impact
 import ./listener
 import ./samples { lagoon, plans, random_plans }
-import ./screens { bars_after, bay_screen, lagoon_screen, unwrapped, worst_after }
+import ./screens {
+  bars_after, bay_screen, lagoon_screen, unwrapped, without_scroll_bar, worst_after,
+}
 
 test "each bar is beside its own name, and under its own proposal's" {
-  rows = lagoon_screen(plans(), "c").lines().map(line => line.trim_suffix("┃").trim_end())
+  rows = without_scroll_bar(lagoon_screen(plans(), "c")).lines().map(line => line.trim_end())
   expect rows[3..15] == [
     "                Elders               Quiet                North",
     "Habitat protected (█ all year, all gear  ▒ in part)",

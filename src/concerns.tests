@@ -1,16 +1,14 @@
 // The notice that the program opens on, as it's seen and worked.
-import extra/term_ui as ui
 import ./app { App }
 import ./meeting { Meeting }
 import ./samples { lagoon, plans, random_plans }
-import ./screens { banner_of, lagoon_screen, render, stranded_by, unwrapped }
+import ./screens { Desk, banner_of, lagoon_screen, stranded_by, unwrapped }
 
 // Opens the lagoon as if the proposals had been saved when it had no traps, and types the keys.
 fn notice_after(proposals: [Proposal], keys: Str, size: (Int, Int) = (80, 24)) -> Text {
   at_last_save = Survey { ..survey.of(lagoon()), gear: ["nets", "hand lines", "spears"] }
-  var app = App.new(Meeting.new(lagoon(), proposals), at_last_save), session = ui.Session.new(size)
-  session.send_keys(keys, uses_alt: false)
-  render(edit session, edit app)
+  var desk = Desk.new(App.new(Meeting.new(lagoon(), proposals), at_last_save), size)
+  desk.press(keys)
 }
 
 test "the notice stays until Enter or Esc, and no other key does anything" {
@@ -65,9 +63,7 @@ test "the notice has just the closures that the keys refuse to fix as they are" 
     }))
   }
 
-  var app = App.new(Meeting.new(lagoon(), proposals), survey.of(lagoon()))
-  var session = ui.Session.new((80, 80))
-  expect screens.notice_in(render(edit session, edit app))
-    == if told.is_empty() { none } else { told.join(" ") }
-  expect app.meeting.proposals() == proposals
+  var desk = Desk.new(App.new(Meeting.new(lagoon(), proposals), survey.of(lagoon())), (80, 80))
+  expect screens.notice_in(desk.press("")) == if told.is_empty() { none } else { told.join(" ") }
+  expect desk.app.meeting.proposals() == proposals
 }

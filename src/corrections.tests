@@ -4,7 +4,7 @@ import ./listener
 import ./machine { hold_meeting, on_the_practice_map, press, quit, screen_of, start_table }
 import ./map_file
 import ./samples { practice_map }
-import ./screens { unwrapped }
+import ./screens { unwrapped, without_scroll_bar }
 
 with scenarios
 
@@ -24,10 +24,7 @@ fn add_gear(gear: Str, group: Str) {
   )
 }
 
-// Joins the screen's rows, without the scroll bar.
-fn text_on(table: HostProcess) -> Text {
-  unwrapped(screen_of(table).replace("┃", "").replace("│", ""))
-}
+fn text_on(table: HostProcess) -> Text { unwrapped(without_scroll_bar(screen_of(table))) }
 
 // Goes on to the map, and returns the screen that has the proposal in words.
 fn words_of(table: HostProcess) -> Text {

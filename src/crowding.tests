@@ -1,15 +1,12 @@
 // What the meeting can still read when names are long, or there's too much for the screen.
 import random
-import extra/term_ui as ui
 import extra/tui { Run }
-import ./app { App }
 import ./chart { Chart, Group }
 import ./closure { Proposal }
 import ./impact { Loss }
 import ./map_file
-import ./meeting { Meeting }
 import ./samples { lagoon, plans }
-import ./screens { cells, lagoon_screen, render, screen_on, unwrapped }
+import ./screens { cells, lagoon_screen, screen_on, unsaved_screen, unwrapped }
 import ./sight { Landmark, Square }
 import ./words
 
@@ -127,17 +124,10 @@ fn with_landmarks(take chart: Chart, count: Size) -> Chart {
   chart
 }
 
-fn unsaved_screen(chart: Chart, keys: Str, size: (Int, Int)) -> Text {
-  var app = App { meeting: Meeting.new(chart, plans()), save_problem: "the disk is full" }
-  var session = ui.Session.new(size)
-  session.send_keys(keys, uses_alt: false)
-  render(edit session, edit app)
-}
-
 test "a long banner and many landmarks don't push NOT SAVED off the screen" {
   var chance = random.new(1)
   chart = with_landmarks(village(32, edit chance), 21)
-  expect unsaved_screen(chart, "m", (80, 24)).contains("NOT SAVED: the disk is full")
+  expect unsaved_screen(chart, plans(), "m", (80, 24)).contains("NOT SAVED: the disk is full")
 }
 
 test "however full the screen is, it has NOT SAVED, what a key did, and the hints" (seed: u64) {
@@ -157,7 +147,7 @@ test "however full the screen is, it has NOT SAVED, what a key did, and the hint
     ("h", "Enter back to the map"),
     ("?", "Enter back to the map"),
   ] {
-    screen = unsaved_screen(chart, keys, size)
+    screen = unsaved_screen(chart, plans(), keys, size)
     expect screen.contains("NOT SAVED: the disk is full") and screen.contains(told)
   }
 }
@@ -206,7 +196,7 @@ test "however full the screen is, the count comes first, then the verdict, and t
   needed = verdicts.map(text => 1 + tui.wrap([Run { text }], 34).size)
 
   for keys in ["", "m", "t"] {
-    shared = rows_of_the_table(unsaved_screen(chart, limit + keys, (columns, rows)))
+    shared = rows_of_the_table(unsaved_screen(chart, plans(), limit + keys, (columns, rows)))
     panel = beside_the_map(shared.join("\n"), columns) + " "
     left_out = effects.losses.count(loss => not panel.contains(with_share(loss)))
     expect panel.contains("and {left_out} more in the comparison") == (left_out > 0)
@@ -247,7 +237,9 @@ test "however full the screen is, the map's heading has the group's whole name" 
   (columns, rows) = (80 + chance.below(23), 16 + chance.below(16))
   (months, season) = [("", "All year"), ("s".repeat(9), "September")][chance.below(2)]
   for keys in ["", "l50\r", "m", "t", "r"] {
-    expect left_of_the_bars(unsaved_screen(chart, "g{months}{keys}", (columns, rows)), columns)
-      .starts_with("{season}: grounds of {chart.groups[0].name}")
+    expect left_of_the_bars(
+      unsaved_screen(chart, plans(), "g{months}{keys}", (columns, rows)),
+      columns,
+    ).starts_with("{season}: grounds of {chart.groups[0].name}")
   }
 }

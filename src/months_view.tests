@@ -66,7 +66,7 @@ test "each whole name is reached by scrolling, with its figures and the heading"
   quiet = plans()[1]
   views = List
     .filled_by(6, steps => screen_on(chart, [quiet], "h" + "\x1b[B".repeat(steps * 15)))
-    .map(screen => screen.replace("┃", "").replace("│", ""))
+    .map(screen => screens.without_scroll_bar(screen))
   for screen in views {
     expect screen.lines()[3].words().list() == Month.all.map(month => month.short)
   }

@@ -1,5 +1,6 @@
 // Runs the whole view with no terminal, and reads the screen as the meeting would.
 import extra/term_ui as ui
+import extra/tui { Frame }
 import ./app { App }
 import ./calendar
 import ./chart { Chart }
@@ -10,21 +11,58 @@ import ./samples { lagoon }
 import ./share
 import ./view
 
-pub fn render(edit session: ui.Session, edit app: App) -> Text {
-  session.render((edit provider) => with ui.View = edit provider { view.show(edit app) }).text()
+// The app on a screen of its own, for a test to type at.
+pub data Desk { app: App, session: ui.Session }
+
+pub fn Desk.new(take app: App, size: (Int, Int) = (80, 24)) -> Desk {
+  Desk { app, session: ui.Session.new(size) }
 }
 
-// Returns the text on the screen after these keys are typed one by one, so that an Esc among them
-// is never Alt.
+pub fn desk_on(chart: Chart, proposals: [Proposal], size: (Int, Int) = (80, 24)) -> Desk {
+  Desk.new(App { meeting: Meeting.new(chart, proposals) }, size)
+}
+
+// Returns the text on the screen after these keys. They're typed one by one, so an Esc among them
+// is never Alt. Keys that are held with Alt are tested on the whole program, in keyboard.tests.
+pub fn Desk.press(edit self, keys: Str) -> Text {
+  @session.send_keys(keys, uses_alt: false)
+  @frame().text()
+}
+
+pub fn Desk.frame(edit self) -> Frame {
+  @session.render((edit provider) => with ui.View = edit provider { view.show(edit @app) })
+}
+
+pub fn meeting_after(chart: Chart, proposals: [Proposal], keys: Str) -> Meeting {
+  var desk = desk_on(chart, proposals)
+  _ = desk.press(keys)
+  desk.app.meeting
+}
+
 pub fn screen_on(
   chart: Chart,
   proposals: [Proposal],
   keys: Str,
   size: (Int, Int) = (80, 24),
 ) -> Text {
-  var app = App { meeting: Meeting.new(chart, proposals) }, session = ui.Session.new(size)
-  session.send_keys(keys, uses_alt: false)
-  render(edit session, edit app)
+  var desk = desk_on(chart, proposals, size)
+  desk.press(keys)
+}
+
+// The screen after these keys, while the last save has failed.
+pub fn unsaved_screen(
+  chart: Chart,
+  proposals: [Proposal],
+  keys: Str,
+  size: (Int, Int) = (80, 24),
+) -> Text {
+  var desk = desk_on(chart, proposals, size)
+  desk.app.save_problem = "the disk is full"
+  desk.press(keys)
+}
+
+pub fn cove_screen(keys: Str, size: (Int, Int) = (80, 24)) -> Text {
+  screen_on(samples.cove(), [], keys, size)
 }
 
 pub fn lagoon_screen(proposals: [Proposal], keys: Str, size: (Int, Int) = (80, 24)) -> Text {
@@ -34,6 +72,10 @@ pub fn lagoon_screen(proposals: [Proposal], keys: Str, size: (Int, Int) = (80, 2
 // The practice map with no proposals, as the tickets' cases begin.
 pub fn bay_screen(keys: Str, size: (Int, Int) = (80, 24)) -> Text {
   screen_on(samples.kelapa_bay(), [], keys, size)
+}
+
+pub fn without_scroll_bar(screen: Str) -> Text {
+  screen.lines().map(line => line.trim_suffix("┃").trim_suffix("│")).join("\n")
 }
 
 // Returns what a row has in `count` columns, from `first` on.
@@ -47,8 +89,8 @@ pub data Bar { solid: Size, shaded: Size, length: Size, percent: Text }
 
 // Returns the bars that are to the right of this label, from left to right.
 pub fn bars_after(screen: Str, label: Str) -> List<Bar> {
-  [words] = screen.cut_text(worst_heading).0.lines().filter_map(line => {
-    found = (try line.trim_suffix("┃").cut_text("{label} ").1).words().list()
+  [words] = without_scroll_bar(screen).cut_text(worst_heading).0.lines().filter_map(line => {
+    found = (try line.cut_text("{label} ").1).words().list()
     if found.get(1) is some(second) and second.ends_with("%") { found } else { none }
   }) else panic("there isn't exactly one row of bars for {label}")
 

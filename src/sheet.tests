@@ -1,20 +1,17 @@
-import extra/term_ui as ui
 import ./app { App }
 import ./closure { Proposal }
 import ./limit { Limit }
 import ./samples { lagoon, plans, random_plans }
-import ./screens
+import ./screens { Desk }
 
 // Copies the words out by hand, proposal by proposal, from a screen that's too large to wrap them.
 fn copied_from_the_screen(meeting: Meeting) -> Text {
-  var app = App { meeting }, session = ui.Session.new((250, 80)), copied = "Lagoon\n"
-  session.send_keys("w", uses_alt: false)
-  for _ in meeting.entries() {
+  var desk = Desk.new(App { meeting }, (250, 80)), copied = "Lagoon\n"
+  for at in 0..meeting.entries().size {
     // The banner and the title bar are above the words, and the hints are below them.
-    rows = screens.render(edit session, edit app).lines()
+    rows = desk.press(if at == 0 { "w" } else { "\x1b[C" }).lines()
     body = rows[2..rows.size - 1].map(row => "{row.trim_prefix(" ")}").join("\n")
     copied.add("{body.trim_end()}\n")
-    session.send_keys("\x1b[C", uses_alt: false)
   }
 
   copied

@@ -1,9 +1,6 @@
 // The practice map holds still, whatever goes on below it.
-import extra/term_ui as ui
-import ./app { App }
-import ./meeting { Meeting }
 import ./samples { kelapa_bay }
-import ./screens { bay_screen, cells, render }
+import ./screens { bay_screen, cells, desk_on, unsaved_screen }
 
 // Returns the rows from the one below the title to the legend.
 fn map_on(screen: Str) -> List<Text> {
@@ -51,10 +48,8 @@ test "the selected edge stays in view when the list of edges gives up a row" {
 }
 
 test "a failed save doesn't move the map either" {
-  var app = App { meeting: Meeting.new(kelapa_bay(), []), save_problem: "the disk is full" }
-  var session = ui.Session.new((80, 24))
-  session.send_keys("l50\rnaf\r" + each("", "ncg", "t", "u", "l0\r"))
-  expect is_in_place(render(edit session, edit app), (80, 24))
+  keys = "l50\rnaf\r" + each("", "ncg", "t", "u", "l0\r")
+  expect is_in_place(unsaved_screen(kelapa_bay(), [], keys), (80, 24))
 }
 
 const key_choices: List<Text> = [
@@ -65,10 +60,9 @@ const key_choices: List<Text> = [
 test "whatever is pressed, only the banner's height moves the map" (choices: [u8; 16], wider: u8) {
   set_time_limit(120s)
   size = (80 + Int(wider) % 4 * 27, 24 + Int(wider) % 5)
-  var app = App { meeting: Meeting.new(kelapa_bay(), []) }, session = ui.Session.new(size)
+  var desk = desk_on(kelapa_bay(), [], size)
   for choice in choices {
-    session.send_keys(key_choices[choice % key_choices.size], uses_alt: false)
-    screen = render(edit session, edit app)
-    if app.mode is not :comparing { expect is_in_place(screen, size) }
+    screen = desk.press(key_choices[choice % key_choices.size])
+    if desk.app.mode is not :comparing { expect is_in_place(screen, size) }
   }
 }

@@ -1,84 +1,75 @@
-// A Session runs the view with no terminal.
 import ./impact
-import ./meeting { Meeting }
 import ./samples { cove, lagoon, plans, random_plans }
-import ./screens { all_clear, banner_of, lagoon_screen, render, stranded_by }
-
-// Returns the text on the screen after these keys are typed.
-fn screen_after(keys: Str) -> Text {
-  var app = App { meeting: Meeting.new(cove(), []) }, session = ui.Session.new((80, 24))
-  session.send_keys(keys, uses_alt: false)
-  render(edit session, edit app)
-}
+import ./screens { all_clear, banner_of, cove_screen, desk_on, lagoon_screen, stranded_by }
 
 test "the map is shown" {
-  expect screen_after("").contains("Cove") and screen_after("").contains("****")
+  expect cove_screen("").contains("Cove") and cove_screen("").contains("****")
 }
 
 test "g and s go through the groups' grounds and the months" {
-  expect screen_after("gss").contains("February: grounds of Netters")
-  expect screen_after("gss").contains("oooo") and not screen_after("gssss").contains("oooo")
-  expect screen_after("ggg" + "s".repeat(13)) == screen_after("")
+  expect cove_screen("gss").contains("February: grounds of Netters")
+  expect cove_screen("gss").contains("oooo") and not cove_screen("gssss").contains("oooo")
+  expect cove_screen("ggg" + "s".repeat(13)) == cove_screen("")
 }
 
 test "the bars and the banner follow an edge before it's fixed" {
-  screen = screen_after("nab")
+  screen = cove_screen("nab")
   expect screen.contains("Closing west of the sight line through the mast and the rock")
   expect screen.starts_with("NO GROUNDS LEFT: Netters (Jan)")
   expect screen.lines().any(line => line.contains("Reef") and line.contains("67%"))
   expect screen.contains("Trappers would give up the most.")
-  expect screen_after("nab ").starts_with("NO GROUNDS LEFT: Netters (Mar)")
+  expect cove_screen("nab ").starts_with("NO GROUNDS LEFT: Netters (Mar)")
 }
 
 test "Esc drops the edge, and Enter fixes it" {
-  expect screen_after("nab\x1b") == screen_after("")
-  expect screen_after("nab\r").contains("Closure 1 of 1: all year; all gear")
+  expect cove_screen("nab\x1b") == cove_screen("")
+  expect cove_screen("nab\r").contains("Closure 1 of 1: all year; all gear")
 }
 
 test "an edge isn't fixed halfway through its letters, or with no water inside" {
-  expect screen_after("na\r").contains("Choose a second landmark to go with the mast.")
-  expect screen_after("nab\rebc \r").contains("No water lies inside these edges.")
-  expect screen_after("nz").contains("No landmark is marked z.")
+  expect cove_screen("na\r").contains("Choose a second landmark to go with the mast.")
+  expect cove_screen("nab\rebc \r").contains("No water lies inside these edges.")
+  expect cove_screen("nz").contains("No landmark is marked z.")
 }
 
 test "edges are added, moved and removed" {
-  expect screen_after("nab \rebc\r").contains("> 2/2 south-east of the sight line through the rock")
-  expect screen_after("nab \rebc\r\x1b[Amac\r").contains("> 1/2 south of")
-  expect screen_after("nab\reac\r\x7f") == screen_after("nab\r")
-  expect screen_after("nab\r\x7f").contains("A closure needs an edge.")
+  expect cove_screen("nab \rebc\r").contains("> 2/2 south-east of the sight line through the rock")
+  expect cove_screen("nab \rebc\r\x1b[Amac\r").contains("> 1/2 south of")
+  expect cove_screen("nab\reac\r\x7f") == cove_screen("nab\r")
+  expect cove_screen("nab\r\x7f").contains("A closure needs an edge.")
 }
 
 test "the selected closure is removed, and undo brings it back" {
-  expect screen_after("nab\rnac\r\tx").contains("> 1/1 south of")
-  expect screen_after("nab\rnac\r\txu").contains("Closure 1 of 2")
-  expect screen_after("u").contains("There's nothing to undo.")
+  expect cove_screen("nab\rnac\r\tx").contains("> 1/1 south of")
+  expect cove_screen("nab\rnac\r\txu").contains("Closure 1 of 2")
+  expect cove_screen("u").contains("There's nothing to undo.")
 }
 
 test "months and gear are ticked one by one, or a row at a time" {
-  expect screen_after("nab\rt ").contains("Closure 1 of 1: Feb-Dec; all gear")
-  expect screen_after("nab\rta \x1b[D \t\x1b[C \r").contains("Closure 1 of 1: Dec-Jan; nets")
-  expect screen_after("nab\rta\ta").contains("Closure 1 of 1: no months; no gear")
-  expect screen_after("nab\rt a\t a\r") == screen_after("nab\r")
+  expect cove_screen("nab\rt ").contains("Closure 1 of 1: Feb-Dec; all gear")
+  expect cove_screen("nab\rta \x1b[D \t\x1b[C \r").contains("Closure 1 of 1: Dec-Jan; nets")
+  expect cove_screen("nab\rta\ta").contains("Closure 1 of 1: no months; no gear")
+  expect cove_screen("nab\rt a\t a\r") == cove_screen("nab\r")
 }
 
 test "opening a month or a kind of gear takes a group off the banner" {
-  expect screen_after("nab\rt").starts_with("NO GROUNDS LEFT: Netters (Jan)")
-  expect screen_after(each("nab\rt ", "nab\rt\t ")).starts_with("No group is left")
+  expect cove_screen("nab\rt").starts_with("NO GROUNDS LEFT: Netters (Jan)")
+  expect cove_screen(each("nab\rt ", "nab\rt\t ")).starts_with("No group is left")
 }
 
 test "proposals are added, copied, renamed and removed" {
-  expect screen_after("nab\rp").contains("Proposal 2 (2 of 2)")
-  expect screen_after("nab\rp").contains("no closures yet")
-  expect screen_after("nab\rdrQuiet quay\r").contains("Quiet quay (2 of 2)")
-  expect screen_after("nab\rd").contains("Closure 1 of 1")
-  expect screen_after("prProposal 1\r").contains("A proposal needs a name of its own.")
-  expect screen_after("rNo\x1b") == screen_after("")
-  expect screen_after("nab\rp\x1b[DX").contains("Proposal 2 (1 of 1)")
-  expect screen_after("nab\rXu").contains("Closure 1 of 1")
+  expect cove_screen("nab\rp").contains("Proposal 2 (2 of 2)")
+  expect cove_screen("nab\rp").contains("no closures yet")
+  expect cove_screen("nab\rdrQuiet quay\r").contains("Quiet quay (2 of 2)")
+  expect cove_screen("nab\rd").contains("Closure 1 of 1")
+  expect cove_screen("prProposal 1\r").contains("A proposal needs a name of its own.")
+  expect cove_screen("rNo\x1b") == cove_screen("")
+  expect cove_screen("nab\rp\x1b[DX").contains("Proposal 2 (1 of 1)")
+  expect cove_screen("nab\rXu").contains("Closure 1 of 1")
 }
 
 test "proposals are compared side by side, and the banner covers each of them" {
-  screen = screen_after("nab\rdm \rc")
+  screen = cove_screen("nab\rdm \rc")
   expect screen.starts_with(
     "NO GROUNDS LEFT: in Proposal 1, Netters (Jan); in Proposal 2, Netters (Mar)"
   )
@@ -127,12 +118,11 @@ test "every other screen's banner has the current proposal's groups and months" 
 }
 
 test "on a small screen, the banner's pages add up to all of it, whatever is below" {
-  var app = App { meeting: Meeting.new(lagoon(), plans()) }, session = ui.Session.new((20, 4))
-  session.send_keys(each("", "t", "w", "h", "?"))
-  var seen = ""
+  var desk = desk_on(lagoon(), plans(), (20, 4)), seen = ""
+  _ = desk.press(each("", "t", "w", "h", "?"))
   for _ in 0..3 {
-    seen.add(" " + render(edit session, edit app).lines()[..2].join(" "))
-    session.advance(session.next_timeout() else panic("the banner has no timer"))
+    seen.add(" " + desk.frame().text().lines()[..2].join(" "))
+    desk.session.advance(desk.session.next_timeout() else panic("the banner has no timer"))
   }
 
   expect screens.unwrapped(seen)
@@ -140,28 +130,26 @@ test "on a small screen, the banner's pages add up to all of it, whatever is bel
 }
 
 test "proposals that don't fit side by side are reached by the arrows" {
-  expect not screen_after("pppc").contains("Proposal 1")
-  expect screen_after("pppc\x1b[D").contains("Proposal 1")
+  expect not cove_screen("pppc").contains("Proposal 1")
+  expect cove_screen("pppc\x1b[D").contains("Proposal 1")
 }
 
 test "a proposal is shown in words" {
-  screen = screen_after("nab\rw")
+  screen = cove_screen("nab\rw")
   expect screen.contains("Proposal 1 has 1 closure.")
   expect screen.contains("west of the sight line through the mast and the rock.")
   expect screen.contains("Netters would have nowhere to fish in January.")
-  expect screen_after("nab\rw\r") == screen_after("nab\r")
+  expect cove_screen("nab\rw\r") == cove_screen("nab\r")
 }
 
 test "? lists the keys" {
-  expect screen_after("?").contains("Move the selected edge")
-  expect screen_after("?\r") == screen_after("")
+  expect cove_screen("?").contains("Move the selected edge")
+  expect cove_screen("?\r") == cove_screen("")
 }
 
 test "stranded groups are named on every screen, even a small one" {
-  var app = App { meeting: Meeting.new(cove(), []) }
-  var session = ui.Session.new(each((24, 8), (40, 6), (80, 2), (80, 24), (200, 60)))
-  session.send_keys("nac\r" + each("", "m", "t", "r", "l", "c", "w", "h", "?", "\x7f"))
-  screen = render(edit session, edit app)
+  size = each((24, 8), (40, 6), (80, 2), (80, 24), (200, 60))
+  screen = cove_screen("nac\r" + each("", "m", "t", "r", "l", "c", "w", "h", "?", "\x7f"), size)
   expect screen.replace("\n", " ")
     .words()
     .list()
@@ -170,18 +158,14 @@ test "stranded groups are named on every screen, even a small one" {
 }
 
 test "a failed save is told on every screen" {
-  var app = App { meeting: Meeting.new(lagoon(), plans()), save_problem: "the disk is full" }
-  var session = ui.Session.new((80, 24))
-  session.send_keys(each("", "n", "t", "r", "l", "c", "w", "h", "?", "x"))
-  expect render(edit session, edit app).contains("NOT SAVED: the disk is full")
+  keys = each("", "n", "t", "r", "l", "c", "w", "h", "?", "x")
+  expect screens.unsaved_screen(lagoon(), plans(), keys).contains("NOT SAVED: the disk is full")
 }
 
 test "no screen crashes for lack of room" {
-  var app = App { meeting: Meeting.new(cove(), []) }
-  var session = ui.Session.new((each(0, 1, 2, 15), each(0, 1, 5)))
-  session.send_keys("nac\r" + each("", "l50\r") + each("", "m", "t", "r", "l", "c", "w", "h", "?"))
-  _ = render(edit session, edit app)
-  expect app.meeting.closures().size == 1
+  var desk = desk_on(cove(), [], (each(0, 1, 2, 15), each(0, 1, 5)))
+  _ = desk.press("nac\r" + each("", "l50\r") + each("", "m", "t", "r", "l", "c", "w", "h", "?"))
+  expect desk.app.meeting.closures().size == 1
 }
 
 const key_choices: List<Text> = [
@@ -192,10 +176,10 @@ const key_choices: List<Text> = [
 
 test "whatever is pressed, the figures are current and the stranded are named" (choices: [u8; 30]) {
   set_time_limit(120s)
-  var app = App { meeting: Meeting.new(cove(), []) }, session = ui.Session.new((80, 24))
+  var desk = desk_on(cove(), [])
   for choice in choices {
-    session.send_keys(key_choices[choice % key_choices.size], uses_alt: false)
-    screen = render(edit session, edit app)
+    screen = desk.press(key_choices[choice % key_choices.size])
+    app = desk.app
     effects = impact.assess(app.meeting.chart, app.shown().proposal.closures)
     expect app.shown().impact == effects
     expect app.closure() is not none or app.shown().proposal.closures.is_empty()

@@ -375,3 +375,56 @@ test "after any changes to the groups, just those of the last save that are gone
     }
   })
 }
+
+fn cut_off_the_spear_divers() {
+  write_file("bay.map", map_text().cut_text("group: Spear divers").0)
+}
+
+const both_stranded = "Gleaners (Nov-Mar), Trap setters (Oct-Apr)"
+
+test "the notice has the groups that are gone and then each proposal, and so does a print" {
+  on_the_practice_map(() => {
+    hold_meeting("naf\rppndg \r")
+    cut_off_the_spear_divers()
+    correct_map("spears, gleaning", "spears, gleaning, lamps")
+    shift_landmark('A', -4)
+    table = start_table()
+    expect screen_of(table).lines()[..14].map(line => line.trim_end()) == [
+      "NO GROUNDS LEFT: in Proposal 3, {both_stranded}",
+      " Kelapa Bay · Proposal 1 (1 of 3)",
+      "",
+      " A group is no longer on the map: Spear divers.",
+      "",
+      " Check these proposals before you read them out.",
+      "",
+      " Proposal 1 (1 of 3)",
+      "   A landmark of its edges has moved: the mosque.",
+      "   It now covers a new kind of gear: lamps.",
+      "",
+      " Proposal 3 (3 of 3)",
+      "   It now covers a new kind of gear: lamps.",
+      "",
+    ]
+
+    expect quit(table) == 0
+    expect run_command("--print bay.map bay.json").stderr.lines() == [
+      "reserve: A group is no longer on the map: Spear divers.",
+      "reserve: check Proposal 1 (1 of 3): A landmark of its edges has moved: the mosque.",
+      "reserve: check Proposal 1 (1 of 3): It now covers a new kind of gear: lamps.",
+      "reserve: check Proposal 3 (3 of 3): It now covers a new kind of gear: lamps.",
+    ]
+  })
+}
+
+test "if the notice names no proposal, its banner covers just the one in the title" {
+  on_the_practice_map(() => {
+    hold_meeting("naf\rpndg \r")
+    cut_off_the_spear_divers()
+    table = start_table()
+    expect notice_on(table) == gone("Spear divers")
+    expect text_on(table).starts_with("{screens.all_clear} Kelapa Bay · Proposal 1 (1 of 2)")
+
+    press(table, "\r\x1b[C")
+    expect text_on(table).starts_with("NO GROUNDS LEFT: {both_stranded} Kelapa Bay")
+  })
+}

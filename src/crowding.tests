@@ -243,3 +243,17 @@ test "however full the screen is, the map's heading has the group's whole name" 
     ).starts_with("{season}: grounds of {chart.groups[0].name}")
   }
 }
+
+test "as the screen gets shorter, the seagrass goes, then the habitat, and then the heading" {
+  (habitat, reef, heading) = ("Habitat protected", "Reef 0%", "Share of catch displaced")
+  for (rows, above_the_verdict) in [
+    (14, "{habitat} {reef} Seagrass 46% {heading} and 5 more"),
+    (13, "{habitat} {reef} {heading} and 5 more"),
+    (12, "{heading} Gleaners 70% and 4 more"),
+    (10, "and 5 more"),
+  ] {
+    shared = rows_of_the_table(screens.bay_screen("naf\r", (80, rows)))
+    expect beside_the_map(shared.join("\n"), 80)
+      == "{above_the_verdict} in the comparison Gleaners would give up the most."
+  }
+}

@@ -249,3 +249,16 @@ test "of two tables that set a limit in one file, the second is told, and the fi
     expect quit(ann) == 0 and read_file("cove.json") is some(contents) and limit_in(contents) == 50
   })
 }
+
+test "with no closure yet, its keys change nothing and save nothing, except that e begins one" {
+  machine.on_the_practice_map(() => {
+    table = machine.start_table()
+    at_first = screen_of(table)
+    for key in ["m", "t", "x", "\x7f", "\t"] {
+      press(table, key)
+      expect screen_of(table) == at_first and read_file("bay.json") is none
+    }
+  })
+
+  expect screens.bay_screen("mtx\x7f\teaf\r") == screens.bay_screen("naf\r")
+}

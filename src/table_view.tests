@@ -97,3 +97,11 @@ test "a closure of four squares is hatched while another is selected" {
   expect ["Reef", "Seagrass", "Hand liners"].map(label => bars_after(screen, label)[0].percent)
     == ["49%", "1%", "64%"]
 }
+
+test "where a character is narrower than a square but taller, a ground keeps its outline" {
+  rows = bay_screen("naf\rg", (100, 30)).lines().map(line => cells(line, 0, 65))
+  key = rows.find_where(row => row.contains("* reef")) else panic("the map has no key")
+  picture = rows[3..key]
+  expect picture.sum(row => row.count("x")) == 48 and picture.sum(row => row.count("o")) == 44
+  expect picture[4].contains(`"oo"ooo"oo""""`)
+}

@@ -186,3 +186,28 @@ test "whatever is pressed, the figures are current and the stranded are named" (
     for loss in effects.stranded() { expect screen.cut_text("Cove ·").0.contains(loss.group) }
   }
 }
+
+test "Shift-Tab goes back a closure, and Delete removes any of its edges but the last" {
+  var desk = desk_on(samples.kelapa_bay(), [])
+  expect desk.press("naf\rndf\reag\rnbe\r\x1b[Z").contains("Closure 2 of 3")
+
+  edge = "> 1/1 north-west of the sight line through the radio mast and the white cliff"
+  expect desk.press("\x1b[B\x1b[3~").contains(edge)
+  refused = desk.press("\x1b[3~")
+  expect refused.contains(edge)
+  expect refused.contains("A closure needs an edge. Press x to remove the whole closure.")
+}
+
+test "a refused name stays in its prompt, and nothing is left of a prompt once it's closed" {
+  var desk = desk_on(samples.kelapa_bay(), [])
+  refused = desk.press("prProposal 1\r")
+  expect refused.contains("New name: Proposal 1\nA proposal needs a name of its own.")
+
+  renamed = desk.press("\x7f9\r")
+  expect renamed.contains("Proposal 9 (2 of 2)") and not renamed.contains("a name of its own")
+
+  expect desk.press("l0\r").contains("The limit has to be")
+  reopened = desk.press("\x1br")
+  expect reopened.lines().any(line => line.trim_end() == "New name:")
+  expect not reopened.contains("The limit has to be")
+}

@@ -31,7 +31,7 @@ pub data App {
   shown_group: Size? = none,
   shown_month: Month? = none,
   // What to tell the facilitator, until the next key.
-  notice: Text = "",
+  message: Text = "",
   // Why the latest changes aren't saved, for as long as they aren't.
   save_problem: Text? = none,
 }
@@ -107,9 +107,9 @@ pub fn App.move_edge(edit self) {
 pub fn App.fix_edge(edit self) {
   :drawing(draft) = @mode else return
   if draft.first is some(landmark) {
-    @notice = "Choose a second landmark to go with {landmark.name}."
+    @message = "Choose a second landmark to go with {landmark.name}."
   } else if not draft.closure().has_water(@meeting.chart.sea()) {
-    @notice = "No water lies inside these edges. Close the other side, or choose another line."
+    @message = "No water lies inside these edges. Close the other side, or choose another line."
   } else {
     @meeting.set_closures(draft.preview.proposal.closures)
     @slot = draft.slot
@@ -120,7 +120,7 @@ pub fn App.fix_edge(edit self) {
 pub fn App.remove_edge(edit self) {
   area = @closure() else return
   if area.edges.size == 1 {
-    @notice = "A closure needs an edge. Press x to remove the whole closure."
+    @message = "A closure needs an edge. Press x to remove the whole closure."
     return
   }
 
@@ -134,7 +134,7 @@ pub fn App.remove_closure(edit self) {
   _ = closures.remove(@slot.closure)
   @meeting.set_closures(closures)
   @settle_selection()
-  @notice = "The closure is removed. Press u to bring it back."
+  @message = "The closure is removed. Press u to bring it back."
 }
 
 pub fn App.begin_terms(edit self) {
@@ -174,7 +174,7 @@ pub fn App.add_proposal(edit self, take closures: List<Closure>) {
 }
 
 pub fn App.remove_proposal(edit self) {
-  @notice = "{@meeting.current().proposal.name} is removed. Press u to bring it back."
+  @message = "{@meeting.current().proposal.name} is removed. Press u to bring it back."
   @meeting.remove_current()
   @slot = Slot {}
 }
@@ -183,26 +183,26 @@ pub fn App.finish_renaming(edit self) {
   :renaming(name) = @mode else return
   if @meeting.rename(name) {
     @mode = :browsing
-    @notice.clear()
+    @message.clear()
   } else {
-    @notice = "A proposal needs a name of its own."
+    @message = "A proposal needs a name of its own."
   }
 }
 
 pub fn App.finish_setting_limit(edit self) {
   :setting_limit(typed) = @mode else return
   chosen = limit.parse(typed) catch e {
-    @notice = e.reason
+    @message = e.reason
     return
   }
 
   @meeting.set_limit(chosen)
   @mode = :browsing
-  @notice.clear()
+  @message.clear()
 }
 
 pub fn App.undo(edit self) {
-  @notice = if @meeting.undo() { "The last change is undone." } else { "There's nothing to undo." }
+  @message = if @meeting.undo() { "The last change is undone." } else { "There's nothing to undo." }
   @settle_selection()
 }
 

@@ -66,7 +66,7 @@ pub fn listen(edit app: App) {
 }
 
 fn press(edit app: App, key: Key) {
-  app.notice.clear()
+  app.message.clear()
   match edit app.mode {
     :showing_concerns(_, _) => match key {
       :enter | :escape => app.mode = :browsing
@@ -77,7 +77,7 @@ fn press(edit app: App, key: Key) {
     :drawing(draft) => match key {
       :enter => app.fix_edge()
       :escape => app.mode = :browsing
-      else => app.notice = while_drawing(edit draft, app.meeting.chart, key) else ""
+      else => app.message = while_drawing(edit draft, app.meeting.chart, key) else ""
     }
     :setting_terms(cursor, _) => while_setting_terms(edit app, copy cursor, key)
     :renaming(_) | :setting_limit(_) => if key is :escape { app.mode = :browsing }
@@ -116,7 +116,7 @@ fn while_browsing(edit app: App, key: Key) {
   }
 }
 
-// Returns a notice if the key is refused.
+// Returns a message if the key is refused.
 fn while_drawing(edit draft: Draft, chart: Chart, key: Key) -> Text? {
   match key {
     :left => draft.move_pointer(chart, -1, 0)

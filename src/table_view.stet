@@ -17,7 +17,7 @@ const detail_rows = 4
 const selected_style = Style { color: :yellow, bold: true }
 
 // `usual_rows` is what `rows` is when only the map's own hints are below. The map is sized by that,
-// with a row to spare for the limit or a notice, so that it holds still as those come and go.
+// with a row to spare for the limit or a message, so that it holds still as those come and go.
 pub fn show(app: App, columns: Size, rows: Size, usual_rows: Int) {
   bar_columns = min(max(columns / 3, 34), columns / 2)
   heading_rows = tui.wrap([Run { text: map_heading(app) }], max(columns - bar_columns - 1, 0)).size

@@ -123,8 +123,8 @@ fn footer(app: App, columns: Size) {
     ui.text("NOT SAVED: {reason}", style: Style { color: :red, bold: true })
   }
 
-  if not app.notice.is_empty() {
-    ui.text(app.notice, style: Style { color: :yellow, bold: true })
+  if not app.message.is_empty() {
+    ui.text(app.message, style: Style { color: :yellow, bold: true })
   }
 
   for line in hint_rows(app.mode, columns) { ui.styled_text(line, wraps: false) }

@@ -2,15 +2,15 @@
 import ./calendar { Month }
 import ./chart { Group }
 import ./closure { Closure }
-import ./concerns { Concern }
 import ./draft { Draft, Slot }
 import ./limit
 import ./meeting { Assessed, Meeting }
+import ./notice { Notice }
 import ./survey { Survey }
 import ./terms { Cursor }
 
 pub type Mode =
-  | showing_concerns(groups_gone: List<Text>, found: List<Concern>)
+  | showing_notice(Notice)
   | browsing
   | drawing(Draft)
   // Each tick changes the meeting at once, so Esc needs it as it was before them.
@@ -41,13 +41,11 @@ pub fn App.new(take meeting: Meeting, at_last_save: Survey) -> App {
   // Each group of the last save is still in the meeting, or it opens on a notice that lists it.
   claim every name in at_last_save.groups {
     (any group in result.meeting.chart.groups { group.name == name })
-      or (result.mode is :showing_concerns(listed, _) and listed.has(name))
+      or (result.mode is :showing_notice(shown) and shown.groups_gone.has(name))
   }
 
-  groups_gone = at_last_save.groups_gone(meeting.chart)
-  found = concerns.find(meeting.chart, at_last_save, meeting.proposals())
-  if groups_gone.is_empty() and found.is_empty() { return App { meeting } }
-  App { meeting, mode: :showing_concerns(groups_gone, found) }
+  opening = Notice.new(meeting, at_last_save)
+  if opening.is_empty() { App { meeting } } else { App { meeting, mode: :showing_notice(opening) } }
 }
 
 // The proposal as it's on the screen, with the edge that's being drawn.

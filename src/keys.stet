@@ -9,7 +9,7 @@ import ./terms { Cursor }
 // Each hint is a key and what it does.
 pub fn hints(mode: Mode) -> List<(Str, Str)> {
   match mode {
-    :showing_concerns(_, _) => [("↑↓", "scroll"), ("Enter", "go on to the map"), ("q", "quit")]
+    :showing_notice(_) => [("↑↓", "scroll"), ("Enter", "go on to the map"), ("q", "quit")]
     :browsing => [
       ("n", "new closure"),
       ("e", "add edge"),
@@ -68,7 +68,7 @@ pub fn listen(edit app: App) {
 fn press(edit app: App, key: Key) {
   app.message.clear()
   match edit app.mode {
-    :showing_concerns(_, _) => match key {
+    :showing_notice(_) => match key {
       :enter | :escape => app.mode = :browsing
       :char('q') => ui.quit()
       else => {}

@@ -10,14 +10,15 @@ import extra/term_ui as ui
 import ./app { App }
 import ./chart { Chart }
 import ./closure { Proposal }
-import ./concerns { Concern }
 import ./keyboard
 import ./limit { Limit }
 import ./map_file
 import ./meeting { Meeting }
+import ./notice { Notice, Paragraph }
 import ./proposals_file
 import ./sheet
 import ./storage { Storage }
+import ./survey { Survey }
 import ./view
 
 // Draws no-fishing areas on MAP, and keeps them in the file PROPOSALS.
@@ -38,6 +39,9 @@ fn Work.of(meeting: Meeting) -> Work {
   Work { proposals: meeting.proposals(), limit: meeting.limit() }
 }
 
+// What the two files hold, for a meeting or for a print.
+data Loaded { meeting: Meeting, at_last_save: Survey, file: Storage }
+
 // `saved` is none when the file can't be relied on, because a save has failed or has been lost.
 type State { app: App, file: Storage, saved: Work? }
 
@@ -57,14 +61,19 @@ fn load_map(path: Path) -> Chart {
   }
 }
 
-fn load(options: Options) -> State {
+fn load(options: Options) -> Loaded {
   chart = load_map(options.map.path())
   (file, found) = storage.open(options.proposals.path(), chart, must_exist: options.print) catch e {
     fail Failure { message: "can't read the proposals: {e.message}" }
   }
 
-  app = App.new(Meeting.new(chart, found.proposals, found.limit), found.at_last_save)
-  State { saved: Work.of(app.meeting), app, file }
+  meeting = Meeting.new(chart, found.proposals, found.limit)
+  Loaded { meeting, at_last_save: found.at_last_save, file }
+}
+
+fn State.new(take loaded: Loaded) -> State {
+  Loaded { meeting, at_last_save, file } = take loaded
+  State { saved: Work.of(meeting), app: App.new(meeting, at_last_save), file }
 }
 
 fn State.has_changes(self) -> Bool { @saved != Work.of(@app.meeting) }
@@ -113,7 +122,7 @@ fn save_or_print(edit state: State) {
 }
 
 fn run(options: Options) -> ui.Ending {
-  var state = load(options)
+  var state = State.new(load(options))
   ending = run_on_screen(edit state) catch e {
     save_or_print(edit state)
     fail Failure { message: "can't use the terminal: {e}" }
@@ -125,34 +134,30 @@ fn run(options: Options) -> ui.Ending {
 
 // A corrected map mustn't change what's printed without her being told. This goes to standard
 // error, since the sheet has only the words.
-fn log_notice(groups_gone: [Text], meeting: Meeting, found: [Concern]) {
-  for name in groups_gone {
-    Log.line(system.unquoted_line("reserve: {concerns.gone_sentence(name)}"))
-  }
-
-  for concern in found {
-    heading = concern.heading(meeting.entries())
-    for reason in concern.reasons {
-      Log.line(system.unquoted_line("reserve: check {heading}: {reason.sentence()}"))
+fn log_notice(paragraphs: [Paragraph]) {
+  for paragraph in paragraphs {
+    lines = match paragraph {
+      :groups_gone(sentences) => sentences
+      :advice(_) => continue  // Each of a proposal's lines says "check" for itself.
+      :proposal(heading, sentences) => sentences.map(sentence => "check {heading}: {sentence}")
     }
+
+    for line in lines { Log.line(system.unquoted_line("reserve: {line}")) }
   }
 }
 
 fn print_sheet(options: Options) {
   claim if succeeds {
-    any load(_) returned state { io.printed() == sheet.text(state.app.meeting).bytes }
+    any load(_) returned loaded { io.printed() == sheet.text(loaded.meeting).bytes }
   }
 
   // A refusal prints nothing.
   claim before io.write_stdout(_) { load returned _ }
   claim never uses Stdout except [io.write_stdout]
 
-  app = load(options).app
-  if app.mode is :showing_concerns(groups_gone, found) {
-    log_notice(groups_gone, app.meeting, found)
-  }
-
-  io.write_stdout(sheet.text(app.meeting)) catch e {
+  loaded = load(options)
+  log_notice(Notice.new(loaded.meeting, loaded.at_last_save).paragraphs(loaded.meeting))
+  io.write_stdout(sheet.text(loaded.meeting)) catch e {
     fail Failure { message: "can't print the sheet: {e}" }
   }
 }

@@ -2,9 +2,9 @@
 import extra/term_ui as ui
 import extra/tui { Style }
 import ./chart { Chart }
-import ./concerns { Concern }
 import ./limit { Limit }
 import ./meeting { Assessed }
+import ./notice { Paragraph }
 import ./words
 
 const heading_style = Style { bold: true }
@@ -36,24 +36,17 @@ const help_text = """
 
 pub fn help() { ui.scroll("help", () => ui.text(help_text)) }
 
-pub fn opening_notice(groups_gone: [Text], entries: [Frozen<Assessed>], found: [Concern]) {
+pub fn opening_notice(paragraphs: [Paragraph]) {
   ui.scroll("notice", () => ui.column(gap: 1, padding: (1, 1), () => {
-    if not groups_gone.is_empty() {
-      ui.text(
-        groups_gone.map(name => concerns.gone_sentence(name)).join("\n"),
-        style: warning_style,
-      )
-    }
-
-    if not found.is_empty() {
-      ui.text("Check these proposals before you read them out.", style: warning_style)
-    }
-
-    for concern in found {
-      ui.column(() => {
-        ui.text(concern.heading(entries), style: heading_style)
-        for reason in concern.reasons { ui.text("  {reason.sentence()}") }
-      })
+    for paragraph in paragraphs {
+      match paragraph {
+        :groups_gone(sentences) => ui.text(sentences.join("\n"), style: warning_style)
+        :advice(sentence) => ui.text(sentence, style: warning_style)
+        :proposal(heading, sentences) => ui.column(() => {
+          ui.text(heading, style: heading_style)
+          for sentence in sentences { ui.text("  {sentence}") }
+        })
+      }
     }
   }))
 }

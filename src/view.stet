@@ -4,10 +4,10 @@ import extra/tui { Run, Style }
 import ./app { App, Mode }
 import ./banner
 import ./compare_view
-import ./concerns { Concern }
 import ./keys
 import ./meeting { Assessed, Meeting }
 import ./months_view
+import ./notice { Notice }
 import ./pages
 import ./table_view
 
@@ -32,8 +32,7 @@ pub fn show(edit app: App) {
 
 fn body(app: App, columns: Size, rows: Size, usual_rows: Int) {
   match app.mode {
-    :showing_concerns(groups_gone, found) =>
-      pages.opening_notice(groups_gone, app.meeting.entries(), found)
+    :showing_notice(opening) => pages.opening_notice(opening.paragraphs(app.meeting))
     :browsing | :drawing(_) | :setting_terms(_, _) | :renaming(_) | :setting_limit(_) => {
       table_view.show(app, columns, rows, usual_rows)
     }
@@ -53,9 +52,10 @@ fn stranded(app: App, columns: Size) -> List<Text> {
         any text in result { text.ends_with(names) }
       }
     }
-  } else if app.mode is :showing_concerns(_, found) {
+  } else if app.mode is :showing_notice(opening) {
     every at, entry in app.meeting.entries() {
-      if (at == app.meeting.position() or any concern in found { concern.position == at })
+      if (at == app.meeting.position()
+            or any concern in opening.concerns { concern.position == at })
           and banner.names(entry.impact) is some(names) {
         any text in result { text.ends_with(names) }
       }
@@ -66,7 +66,7 @@ fn stranded(app: App, columns: Size) -> List<Text> {
 
   entries = match app.mode {
     :comparing => compare_view.visible(app.meeting, columns)
-    :showing_concerns(_, found) => named_with_notice(app.meeting, found)
+    :showing_notice(opening) => named_with_notice(app.meeting, opening)
     else => return [banner.names(app.shown().impact) else return []]
   }
 
@@ -74,16 +74,16 @@ fn stranded(app: App, columns: Size) -> List<Text> {
 }
 
 // The notice names the proposals that it concerns, and the title above it names the current one.
-fn named_with_notice(meeting: Meeting, found: [Concern]) -> List<Frozen<Assessed>> {
+fn named_with_notice(meeting: Meeting, opening: Notice) -> List<Frozen<Assessed>> {
   claim every at, entry in meeting.entries() {
-    if at == meeting.position() or any concern in found { concern.position == at } {
+    if at == meeting.position() or any concern in opening.concerns { concern.position == at } {
       any listed in result { identical(listed, entry) }
     }
   }
 
   var named = List<Frozen<Assessed>>()
   for at, entry in meeting.entries() {
-    if at == meeting.position() or found.any(concern => concern.position == at) {
+    if at == meeting.position() or opening.concerns.any(concern => concern.position == at) {
       named.push(entry)
     }
   }

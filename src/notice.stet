@@ -1,7 +1,7 @@
-// What the facilitator has to be told of the groups and the proposals before the meeting begins.
+// The opening notice: what she has to be told of the groups and the proposals before the meeting.
 import ./chart { Chart }
 import ./closure { Proposal }
-import ./meeting { Assessed }
+import ./meeting { Meeting }
 import ./survey { Survey }
 
 pub type Reason = moved_landmark(Text) | new_gear(Text) | no_room(closure: Size)
@@ -9,7 +9,44 @@ pub type Reason = moved_landmark(Text) | new_gear(Text) | no_room(closure: Size)
 // A proposal goes by its position, since a saved name may be blank or repeated.
 pub data Concern { position: Size, reasons: List<Reason> }
 
-pub fn find(chart: Chart, at_last_save: Survey, proposals: [Proposal]) -> List<Concern> {
+pub data Notice { groups_gone: List<Text>, concerns: List<Concern> }
+
+// The screen and `--print` each have their own way to lay these out.
+pub type Paragraph =
+  | groups_gone(sentences: List<Text>)
+  | advice(Text)
+  | proposal(heading: Text, sentences: List<Text>)
+
+pub fn Notice.new(meeting: Meeting, at_last_save: Survey) -> Notice {
+  claim result.groups_gone == at_last_save.groups_gone(meeting.chart)
+
+  Notice {
+    groups_gone: at_last_save.groups_gone(meeting.chart),
+    concerns: find_concerns(meeting.chart, at_last_save, meeting.proposals()),
+  }
+}
+
+pub fn Notice.is_empty(self) -> Bool { @groups_gone.is_empty() and @concerns.is_empty() }
+
+// Returns all that the notice says, in the order that it's said.
+pub fn Notice.paragraphs(self, meeting: Meeting) -> List<Paragraph> {
+  var said = List<Paragraph>()
+  if not @groups_gone.is_empty() {
+    said.push(:groups_gone(@groups_gone.map(name => "A group is no longer on the map: {name}.")))
+  }
+
+  if not @concerns.is_empty() {
+    said.push(:advice("Check these proposals before you read them out."))
+  }
+
+  for concern in @concerns {
+    said.push(:proposal(concern.heading(meeting), concern.reasons.map(reason => reason.sentence())))
+  }
+
+  said
+}
+
+fn find_concerns(chart: Chart, at_last_save: Survey, proposals: [Proposal]) -> List<Concern> {
   claim every at, proposal in proposals {
     if reasons_for(chart, at_last_save, proposal).size > 0 {
       any concern in result { concern.position == at }
@@ -74,16 +111,15 @@ fn reasons_for(chart: Chart, at_last_save: Survey, proposal: Proposal) -> List<R
   reasons
 }
 
-pub fn Concern.heading(self, entries: [Frozen<Assessed>]) -> Text {
+fn Concern.heading(self, meeting: Meeting) -> Text {
+  entries = meeting.entries()
   "{entries[@position].proposal.name} ({@position + 1} of {entries.size})"
 }
 
-pub fn Reason.sentence(self) -> Text {
+fn Reason.sentence(self) -> Text {
   match self {
     :moved_landmark(name) => "A landmark of its edges has moved: {name}."
     :new_gear(name) => "It now covers a new kind of gear: {name}."
     :no_room(at) => "Closure {at + 1} has no room for a boat. Mend its edges, or remove it."
   }
 }
-
-pub fn gone_sentence(group: Str) -> Text { "A group is no longer on the map: {group}." }

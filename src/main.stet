@@ -9,9 +9,7 @@ import terminal
 import extra/term_ui as ui
 import ./app { App }
 import ./chart { Chart }
-import ./closure { Proposal }
 import ./keyboard
-import ./limit { Limit }
 import ./map_file
 import ./meeting { Meeting }
 import ./notice { Notice, Paragraph }
@@ -20,6 +18,7 @@ import ./sheet
 import ./storage { Storage }
 import ./survey { Survey }
 import ./view
+import ./work { Work }
 
 // Draws no-fishing areas on MAP, and keeps them in the file PROPOSALS.
 data Options {
@@ -31,13 +30,6 @@ data Options {
 Options is cli.Cli { map as "MAP", proposals as "PROPOSALS" }
 
 type Failure { message: Text }
-
-// What the meeting can change in the file.
-data Work { proposals: List<Proposal>, limit: Limit? }
-
-fn Work.of(meeting: Meeting) -> Work {
-  Work { proposals: meeting.proposals(), limit: meeting.limit() }
-}
 
 // What the two files hold, for a meeting or for a print.
 data Loaded { meeting: Meeting, at_last_save: Survey, file: Storage }
@@ -67,21 +59,20 @@ fn load(options: Options) -> Loaded {
     fail Failure { message: "can't read the proposals: {e.message}" }
   }
 
-  meeting = Meeting.new(chart, found.proposals, found.limit)
-  Loaded { meeting, at_last_save: found.at_last_save, file }
+  Loaded { meeting: Meeting.new(chart, found.work), at_last_save: found.at_last_save, file }
 }
 
 fn State.new(take loaded: Loaded) -> State {
   Loaded { meeting, at_last_save, file } = take loaded
-  State { saved: Work.of(meeting), app: App.new(meeting, at_last_save), file }
+  State { saved: meeting.work(), app: App.new(meeting, at_last_save), file }
 }
 
-fn State.has_changes(self) -> Bool { @saved != Work.of(@app.meeting) }
+fn State.has_changes(self) -> Bool { @saved != @app.meeting.work() }
 
 fn State.save(edit self) {
-  work = Work.of(@app.meeting)
+  work = @app.meeting.work()
   @saved = none
-  @file.save(@app.meeting.chart, work.proposals, work.limit)
+  @file.save(@app.meeting.chart, work)
   @saved = work
 }
 
@@ -116,7 +107,7 @@ fn save_or_print(edit state: State) {
   if not state.has_changes() and not state.file.has_lost_a_save() { return }
   state.save() catch e {
     meeting = state.app.meeting
-    Console.print(proposals_file.encode(meeting.chart, meeting.proposals(), meeting.limit()))
+    Console.print(proposals_file.encode(meeting.chart, meeting.work()))
     fail Failure { message: "can't save the proposals, so they're printed above: {e.reason}" }
   }
 }

@@ -56,7 +56,7 @@ test "a mistake in the map is reported with its line" {
 // Returns each saved proposal's name and its number of closures.
 fn saved() -> List<(Text, Size)> {
   (_, found) = storage.open("cove.json", samples.cove())
-  found.proposals.map(proposal => (proposal.name, proposal.closures.size))
+  found.work.proposals.map(proposal => (proposal.name, proposal.closures.size))
 }
 
 test "proposals are saved however the program ends, and are there next time" {

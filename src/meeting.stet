@@ -5,6 +5,7 @@ import ./chart { Chart }
 import ./closure { Closure, Proposal }
 import ./impact { Impact }
 import ./limit { Limit }
+import ./work { Work }
 
 // Only `new` can make one, so the figures always belong to the proposal.
 pub type Assessed { pub readonly proposal: Proposal, pub readonly impact: Impact }
@@ -42,13 +43,13 @@ pub type Meeting { pub readonly chart: Frozen<Chart>, now: Table, past: List<Fro
   claim every method except [undo, set_limit, change] { @now.limit == old @now.limit }
 
 // There's always a proposal to draw on, so a new meeting begins with a blank one.
-pub fn Meeting.new(take chart: Chart, proposals: [Proposal], limit: Limit? = none) -> Meeting {
-  claim result.limit() == limit
-  claim if proposals.size > 0 { result.proposals() == proposals }
+pub fn Meeting.new(take chart: Chart, work: Work) -> Meeting {
+  claim result.limit() == work.limit
+  claim if work.proposals.size > 0 { result.proposals() == work.proposals }
 
-  var entries = proposals.map(proposal => Frozen.of(Assessed.new(chart, proposal)))
+  var entries = work.proposals.map(proposal => Frozen.of(Assessed.new(chart, proposal)))
   if entries.is_empty() { entries.push(blank(chart, "Proposal 1")) }
-  Meeting { chart: Frozen.of(chart), now: Table { entries, at: 0, limit } }
+  Meeting { chart: Frozen.of(chart), now: Table { entries, at: 0, limit: work.limit } }
 }
 
 fn blank(chart: Chart, name: Str) -> Frozen<Assessed> {
@@ -66,6 +67,8 @@ pub fn Meeting.closures(self) -> List<Closure> { @current().proposal.closures }
 pub fn Meeting.proposals(self) -> List<Proposal> { @now.entries.map(entry => entry.proposal) }
 
 pub fn Meeting.limit(self) -> Limit? { @now.limit }
+
+pub fn Meeting.work(self) -> Work { Work { proposals: @proposals(), limit: @limit() } }
 
 // Moves to a neighboring proposal, and around from the last to the first.
 pub fn Meeting.turn(edit self, step: Int) {

@@ -1,10 +1,10 @@
 import ./calendar { Month }
-import ./samples { area, cove }
+import ./samples { area, cove, with_no_limit }
 
 fn names(meeting: Meeting) -> List<Text> { meeting.proposals().map(proposal => proposal.name) }
 
 test "a change to a copy leaves the original alone" {
-  var meeting = Meeting.new(cove(), [])
+  var meeting = Meeting.new(cove(), with_no_limit([]))
   meeting.set_closures([area("AB", Month.all, ["nets"])])
   meeting.add(meeting.closures())
   meeting.set_closures([area("BA", Month.all, ["nets"])])
@@ -13,7 +13,7 @@ test "a change to a copy leaves the original alone" {
 }
 
 test "no two proposals get the same name, and none gets a blank one" {
-  var meeting = Meeting.new(cove(), [])
+  var meeting = Meeting.new(cove(), with_no_limit([]))
   expect meeting.rename(" Proposal 2 ")
   meeting.add([])
   expect not meeting.rename("Proposal 2") and not meeting.rename(" ")
@@ -21,7 +21,7 @@ test "no two proposals get the same name, and none gets a blank one" {
 }
 
 test "removing the only proposal leaves a blank one" {
-  var meeting = Meeting.new(cove(), [Proposal { name: "Elders" }])
+  var meeting = Meeting.new(cove(), with_no_limit([Proposal { name: "Elders" }]))
   meeting.remove_current()
   expect names(meeting) == ["Proposal 1"]
 }
@@ -30,7 +30,7 @@ type Step = turn | draw | clear | rename(Text) | duplicate | remove | set_limit(
 
 test "the figures stay current, and undo leads back to the start" (steps: List<Step>) {
   start = [Proposal { name: "Elders", closures: [area("AB", [:january], ["nets"])] }]
-  var meeting = Meeting.new(cove(), start)
+  var meeting = Meeting.new(cove(), with_no_limit(start))
   for step in steps {
     match step {
       :turn => meeting.turn(-1)

@@ -1,13 +1,13 @@
 // The notice that the program opens on, as it's seen and worked.
 import ./app { App }
 import ./meeting { Meeting }
-import ./samples { lagoon, plans, random_plans }
+import ./samples { lagoon, plans, random_plans, with_no_limit }
 import ./screens { Desk, banner_of, lagoon_screen, stranded_by, unwrapped }
 
 // Opens the lagoon as if the proposals had been saved when it had no traps, and types the keys.
 fn notice_after(proposals: [Proposal], keys: Str, size: (Int, Int) = (80, 24)) -> Text {
   at_last_save = Survey { ..survey.of(lagoon()), gear: ["nets", "hand lines", "spears"] }
-  var desk = Desk.new(App.new(Meeting.new(lagoon(), proposals), at_last_save), size)
+  var desk = Desk.new(App.new(Meeting.new(lagoon(), with_no_limit(proposals)), at_last_save), size)
   desk.press(keys)
 }
 
@@ -63,7 +63,8 @@ test "the notice has just the closures that the keys refuse to fix as they are" 
     }))
   }
 
-  var desk = Desk.new(App.new(Meeting.new(lagoon(), proposals), survey.of(lagoon())), (80, 80))
+  meeting = Meeting.new(lagoon(), with_no_limit(proposals))
+  var desk = Desk.new(App.new(meeting, survey.of(lagoon())), (80, 80))
   expect screens.notice_in(desk.press("")) == if told.is_empty() { none } else { told.join(" ") }
   expect desk.app.meeting.proposals() == proposals
 }

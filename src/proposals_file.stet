@@ -7,6 +7,7 @@ import ./closure { Closure, Proposal }
 import ./limit { Limit }
 import ./sight { Edge, Landmark }
 import ./survey { Survey }
+import ./work { Work }
 
 // Older files have no `map` and no `limit`.
 data SavedFile { proposals: List<SavedProposal>, map: Survey? = none, limit: Limit? = none }
@@ -18,13 +19,13 @@ data SavedEdge { from: Text, to: Text }
 
 SavedFile is Json { is_saved = true }
 
-// The proposals as they lie on today's map, the meeting's limit, and the map as it was.
-pub data Contents { proposals: List<Proposal>, limit: Limit?, at_last_save: Survey }
+// The work as it lies on today's map, and the map as it was.
+pub data Contents { work: Work, at_last_save: Survey }
 
 pub data Unreadable { message: Text }
 
-pub fn encode(chart: Chart, proposals: [Proposal], limit: Limit? = none) -> Text {
-  saved = proposals.map(proposal => SavedProposal {
+pub fn encode(chart: Chart, work: Work) -> Text {
+  proposals = work.proposals.map(proposal => SavedProposal {
     name: proposal.name,
     closures: proposal.closures.map(area => SavedClosure {
       edges: area.edges.map(edge => SavedEdge { from: edge.from.name, to: edge.to.name }),
@@ -33,7 +34,8 @@ pub fn encode(chart: Chart, proposals: [Proposal], limit: Limit? = none) -> Text
     }),
   })
 
-  json.pretty(json.encode(SavedFile { proposals: saved, map: survey.of(chart), limit })) + "\n"
+  saved = SavedFile { proposals, map: survey.of(chart), limit: work.limit }
+  json.pretty(json.encode(saved)) + "\n"
 }
 
 // Anything that doesn't fit the map is refused, since dropping it would change what was proposed.
@@ -50,7 +52,7 @@ pub fn decode(chart: Chart, contents: [u8]) -> Contents {
     Proposal { name: proposal.name, closures }
   })
 
-  Contents { proposals, limit: saved.limit, at_last_save }
+  Contents { work: Work { proposals, limit: saved.limit }, at_last_save }
 }
 
 fn restore_closure(chart: Chart, at_last_save: Survey, saved: SavedClosure) -> Closure {

@@ -7,6 +7,7 @@ import ./impact { Loss }
 import ./map_file
 import ./share
 import ./sight { Edge }
+import ./work { Work }
 
 // The line through A and B runs down the third column, and the one through A and C along the top.
 pub const cove_text = """
@@ -102,6 +103,8 @@ pub fn even_loss(group: Str, lost_grams: Int, usual_grams: Int) -> Loss {
   shares = Month.all.map(_ => some(share.percent(lost_grams, usual_grams)))
   Loss { group, usual_grams, lost_grams, stranded_months: [], shares }
 }
+
+pub fn with_no_limit(proposals: [Proposal]) -> Work { Work { proposals, limit: none } }
 
 // Seven proposals for the lagoon. No two have the same figures or strand the same groups, and Quiet
 // strands nobody.

@@ -6,7 +6,7 @@ import ./limit { Limit }
 import ./machine { press, quit, screen_of }
 import ./main
 import ./proposals_file
-import ./samples { cove_text }
+import ./samples { cove_text, with_no_limit }
 import ./screens
 
 with scenarios
@@ -19,9 +19,11 @@ fn start_table() -> HostProcess { machine.start_on("cove.map cove.json", "Cove")
 
 // Returns each proposal's name and its number of closures.
 fn outline(contents: Str) -> List<(Text, Size)> {
-  proposals_file.decode(samples.cove(), contents).proposals
+  proposals_file.decode(samples.cove(), contents).work.proposals
     .map(proposal => (proposal.name, proposal.closures.size))
 }
+
+fn another_programs_file() -> Text { proposals_file.encode(samples.cove(), with_no_limit([])) }
 
 fn on_disk() -> List<(Text, Size)> { outline(read_file("cove.json") else return []) }
 
@@ -71,7 +73,7 @@ test "proposals that were saved aren't lost unnoticed if their file is replaced 
   on_a_machine(() => {
     table = start_table()
     press(table, "nab\r")
-    theirs = proposals_file.encode(samples.cove(), [])
+    theirs = another_programs_file()
     write_file("cove.json", theirs)
     expect quit(table) == 1 and printed_by(table) == [("Proposal 1", 1)]
     expect read_file("cove.json") == theirs
@@ -131,7 +133,7 @@ test "a file that's been replaced is told of while there's still a screen to tel
   on_a_machine(() => {
     table = start_table()
     press(table, "nab\r")
-    write_file("cove.json", proposals_file.encode(samples.cove(), []))
+    write_file("cove.json", another_programs_file())
     wait(3s)
     expect screen_of(table).contains("NOT SAVED: another program has changed the proposals file")
   })
@@ -159,11 +161,7 @@ test "after any mishaps, the proposals are soon in the file, or else the screen 
           theirs = none
         }
         :file_replaced | :file_emptied => {
-          contents = if mishap == :file_replaced {
-            proposals_file.encode(samples.cove(), [])
-          } else {
-            ""
-          }
+          contents = if mishap == :file_replaced { another_programs_file() } else { "" }
 
           main_host().edit_disk((edit disk) => disk.files["cove.json"] = copy contents.bytes)
           theirs = contents
@@ -203,7 +201,7 @@ test "Esc takes ticks back off the screen and out of the file, and leaves none t
   })
 }
 
-fn limit_in(contents: Str) -> Limit? { proposals_file.decode(samples.cove(), contents).limit }
+fn limit_in(contents: Str) -> Limit? { proposals_file.decode(samples.cove(), contents).work.limit }
 
 test "setting, removing or undoing the limit outlasts a power cut half a second later" {
   (keys, expected) =

@@ -7,7 +7,7 @@ import ./chart { Chart }
 import ./closure { Proposal }
 import ./impact { Cover, Loss }
 import ./meeting { Meeting }
-import ./samples { lagoon }
+import ./samples { lagoon, with_no_limit }
 import ./share
 import ./view
 
@@ -19,7 +19,7 @@ pub fn Desk.new(take app: App, size: (Int, Int) = (80, 24)) -> Desk {
 }
 
 pub fn desk_on(chart: Chart, proposals: [Proposal], size: (Int, Int) = (80, 24)) -> Desk {
-  Desk.new(App { meeting: Meeting.new(chart, proposals) }, size)
+  Desk.new(App { meeting: Meeting.new(chart, with_no_limit(proposals)) }, size)
 }
 
 // Returns the text on the screen after these keys. They're typed one by one, so an Esc among them

@@ -1,8 +1,9 @@
 import ./app { App }
 import ./closure { Proposal }
 import ./limit { Limit }
-import ./samples { lagoon, plans, random_plans }
+import ./samples { lagoon, plans, random_plans, with_no_limit }
 import ./screens { Desk }
+import ./work { Work }
 
 // Copies the words out by hand, proposal by proposal, from a screen that's too large to wrap them.
 fn copied_from_the_screen(meeting: Meeting) -> Text {
@@ -17,13 +18,13 @@ fn copied_from_the_screen(meeting: Meeting) -> Text {
   copied
 }
 
-test "the sheet has each proposal's words screen, line for line" (seed: u64, agreed: Limit?) {
-  meeting = Meeting.new(lagoon(), random_plans(seed), agreed)
+test "the sheet has each proposal's words screen, line for line" (seed: u64, limit: Limit?) {
+  meeting = Meeting.new(lagoon(), Work { proposals: random_plans(seed), limit })
   expect text(meeting) == copied_from_the_screen(meeting)
 }
 
 test "more proposals than the comparison has room for are all printed, from the first" {
-  var meeting = Meeting.new(lagoon(), plans(), 50)
+  var meeting = Meeting.new(lagoon(), Work { proposals: plans(), limit: 50 })
   expected = copied_from_the_screen(meeting)
   meeting.turn(3)
   expect text(meeting) == expected and expected.count(" has ") == 7
@@ -31,7 +32,7 @@ test "more proposals than the comparison has room for are all printed, from the 
 
 test "proposals that are alike, or have no name, are each printed" {
   name = each("Twin", "")
-  meeting = Meeting.new(lagoon(), [Proposal { name }, Proposal { name }])
+  meeting = Meeting.new(lagoon(), with_no_limit([Proposal { name }, Proposal { name }]))
   expect text(meeting).count("\n\n{name} has 0 closures.\n") == 2
 }
 
@@ -64,7 +65,7 @@ test "a name is printed as the screen draws it, whatever it holds" {
     "é",
     "湾\t",
   )
-  meeting = Meeting.new(lagoon(), [Proposal { name: "West{odd}bay" }])
+  meeting = Meeting.new(lagoon(), with_no_limit([Proposal { name: "West{odd}bay" }]))
   expect text(meeting) == copied_from_the_screen(meeting)
 }
 
@@ -72,6 +73,6 @@ test "the map's names can't send codes to the printer either, and its title stay
   var chart = lagoon()
   chart.title = "La\x0cgoon\x1b[2J"
   chart.groups[0].name = "Net\x1bters"
-  printed = text(Meeting.new(chart, []))
+  printed = text(Meeting.new(chart, with_no_limit([])))
   expect printed.starts_with("La?goon?[2J\n\n") and printed.contains("\nNet?ters would give up")
 }

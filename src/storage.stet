@@ -1,10 +1,9 @@
 // Keeps the proposals file up to date, without ever overwriting somebody else's changes.
 import io
 import ./chart { Chart }
-import ./closure { Proposal }
-import ./limit { Limit }
 import ./proposals_file { Contents, Unreadable }
 import ./survey
+import ./work { Work }
 
 pub type Storage {
   path: Path,
@@ -20,7 +19,7 @@ pub data NotSaved { reason: Text }
 pub fn open(take path: Path, chart: Chart, must_exist: Bool = false) -> (Storage, Contents) {
   contents = io.read(path) catch e {
     if must_exist or e.reason is not :missing { fail Unreadable { message: "{e}" } }
-    nothing = Contents { proposals: [], limit: none, at_last_save: survey.of(chart) }
+    nothing = Contents { work: Work { proposals: [], limit: none }, at_last_save: survey.of(chart) }
     return (Storage { path, own_contents: [] }, nothing)
   }
 
@@ -28,8 +27,8 @@ pub fn open(take path: Path, chart: Chart, must_exist: Bool = false) -> (Storage
   (Storage { path, own_contents: [contents] }, found)
 }
 
-pub fn Storage.save(edit self, chart: Chart, proposals: [Proposal], limit: Limit? = none) {
-  contents = proposals_file.encode(chart, proposals, limit).into_bytes()
+pub fn Storage.save(edit self, chart: Chart, work: Work) {
+  contents = proposals_file.encode(chart, work).into_bytes()
   @own_contents.push_unique(contents)
   io.update(@path, wait: 1s, found => {
     if found is some(existing) and not @own_contents.any(own => own == existing) {

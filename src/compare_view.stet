@@ -72,8 +72,8 @@ pub fn show(meeting: Meeting, columns: Size) {
     })
 
     // This comes before the worst figures, so that a small screen has it without scrolling.
-    if meeting.limit() is some(most) {
-      line("", entries.size, width, at => limit_row.show_in_full(entries[at].impact, most))
+    if meeting.limit() is some(limit) {
+      line("", entries.size, width, at => limit_row.show_in_full(entries[at].impact, limit))
     }
 
     ui.label("Share displaced in the worst month", style: heading_style)

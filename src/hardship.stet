@@ -2,7 +2,7 @@
 // shown, so that the meeting can check it against the table.
 import ./calendar { Month }
 import ./impact { Impact, Loss }
-import ./limit { Limit }
+import ./limit { Limit, is_above, is_over }
 import ./share { Percent }
 
 pub fn worst_figure(loss: Loss) -> Percent {
@@ -44,10 +44,8 @@ spec fn has_a_harder_month(one: Loss, another: Loss) -> Bool {
   share.rank(worst_figure(one)) > share.rank(worst_figure(another))
 }
 
-pub fn months_over(loss: Loss, most: Limit) -> List<Month> {
-  claim every month: Month {
-    result.has(month) == limit.is_above(loss.share_in(month), most)
-  }
+pub fn months_over(loss: Loss, limit: Limit) -> List<Month> {
+  claim every month: Month { result.has(month) == is_above(loss.share_in(month), limit) }
 
   // No limit is so high that it passes a month with nowhere to fish, or so low that it faults one
   // with no loss.
@@ -56,20 +54,20 @@ pub fn months_over(loss: Loss, most: Limit) -> List<Month> {
       and (if loss.share_in(month) == :nearest(0) { not result.has(month) })
   }
 
-  Month.all.filter(month => limit.is_over(loss.share_in(month), most))
+  Month.all.filter(month => is_over(loss.share_in(month), limit))
 }
 
-pub spec fn is_ever_over(loss: Loss, most: Int) -> Bool {
-  any month in Month.all { limit.is_above(loss.share_in(month), most) }
+pub spec fn is_ever_over(loss: Loss, limit: Int) -> Bool {
+  any month in Month.all { is_above(loss.share_in(month), limit) }
 }
 
-pub fn groups_over(effects: Impact, most: Limit) -> List<Loss> {
+pub fn groups_over(effects: Impact, limit: Limit) -> List<Loss> {
   claim every loss in effects.losses {
-    if is_ever_over(loss, most) { result.has(loss) }
+    if is_ever_over(loss, limit) { result.has(loss) }
   }
 
-  claim every loss in result { effects.losses.has(loss) and is_ever_over(loss, most) }
-  claim result == ranked(effects).filter(loss => is_ever_over(loss, most))
+  claim every loss in result { effects.losses.has(loss) and is_ever_over(loss, limit) }
+  claim result == ranked(effects).filter(loss => is_ever_over(loss, limit))
 
-  ranked(effects).filter(loss => not months_over(loss, most).is_empty())
+  ranked(effects).filter(loss => not months_over(loss, limit).is_empty())
 }

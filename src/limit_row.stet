@@ -7,42 +7,42 @@ import ./impact { Impact, Loss }
 import ./limit { Limit }
 
 // This wraps, so it leaves nobody out.
-pub fn show_in_full(effects: Impact, most: Limit) {
-  over = hardship.groups_over(effects, most)
-  ui.text(in_full(over, most), style: style_for(over))
+pub fn show_in_full(effects: Impact, limit: Limit) {
+  over = hardship.groups_over(effects, limit)
+  ui.text(in_full(over, limit), style: style_for(over))
 }
 
-pub fn show_on_one_row(effects: Impact, most: Limit, columns: Size) {
-  over = hardship.groups_over(effects, most)
-  ui.label(shortened(over, most, columns), style: style_for(over))
+pub fn show_on_one_row(effects: Impact, limit: Limit, columns: Size) {
+  over = hardship.groups_over(effects, limit)
+  ui.label(shortened(over, limit, columns), style: style_for(over))
 }
 
 fn style_for(over: [Loss]) -> Style {
   Style { color: if over.is_empty() { :green } else { :red } }
 }
 
-fn in_full(over: [Loss], most: Limit) -> Text {
-  claim every loss in over { result.contains(mention(loss, most)) }
+fn in_full(over: [Loss], limit: Limit) -> Text {
+  claim every loss in over { result.contains(mention(loss, limit)) }
 
-  if over.is_empty() { return "Nobody is over the {most}% limit." }
-  "Over the {most}% limit: {over.map(loss => mention(loss, most)).join(", ")}"
+  if over.is_empty() { return "Nobody is over the {limit}% limit." }
+  "Over the {limit}% limit: {over.map(loss => mention(loss, limit)).join(", ")}"
 }
 
-fn mention(loss: Loss, most: Limit) -> Text {
+fn mention(loss: Loss, limit: Limit) -> Text {
   claim result.starts_with(loss.group)
-  claim result.contains(calendar.brief(hardship.months_over(loss, most)))
+  claim result.contains(calendar.brief(hardship.months_over(loss, limit)))
 
-  "{loss.group} ({calendar.brief(hardship.months_over(loss, most))})"
+  "{loss.group} ({calendar.brief(hardship.months_over(loss, limit))})"
 }
 
 // Names as many of the first groups as fit, and counts the rest.
-fn shortened(over: [Loss], most: Limit, columns: Size) -> Text {
-  whole = in_full(over, most)
+fn shortened(over: [Loss], limit: Limit, columns: Size) -> Text {
+  whole = in_full(over, limit)
   if over.is_empty() or tui.display_width(whole) <= columns { return whole }
 
-  var fitting = "Over the {most}% limit: {over.size.with_noun("group", "groups")}"
+  var fitting = "Over the {limit}% limit: {over.size.with_noun("group", "groups")}"
   for named in 1..over.size {
-    longer = "{in_full(over[..named], most)} and {over.size - named} more"
+    longer = "{in_full(over[..named], limit)} and {over.size - named} more"
     if tui.display_width(longer) > columns { break }
     fitting = longer
   }

@@ -79,31 +79,31 @@ test "each proposal is held to the one limit" {
 }
 
 // Works out who's over, in which months and in what order, from the table as it is with no limit.
-fn over_by_the_table(proposal: Proposal, most: Limit) -> List<(Text, List<Month>)> {
+fn over_by_the_table(proposal: Proposal, limit: Limit) -> List<(Text, List<Month>)> {
   table = lagoon_screen([proposal], "h")
   lagoon().groups
     .map(group => {
       (group.name, screens.months_after(table, group.name).map(figure => screens.value_of(figure)))
     })
     .sorted_by(((_, row)) => -(row.max() else panic("the row is empty")))
-    .map(((name, row)) => (name, Month.all.filter(month => row[Int(month)] > F64(most))))
+    .map(((name, row)) => (name, Month.all.filter(month => row[Int(month)] > F64(limit))))
     .filter(((_, months)) => not months.is_empty())
 }
 
 test "every screen names just the groups and months that the table has above the limit" (
   seed: u64,
-  most: Limit,
+  limit: Limit,
 ) {
   set_time_limit(120s)
   proposals = random_plans(seed)
   at = Int(seed % 5) % proposals.size
-  keys = "l{most}\r" + "\x1b[C".repeat(at)
-  over = over_by_the_table(proposals[at], most)
+  keys = "l{limit}\r" + "\x1b[C".repeat(at)
+  over = over_by_the_table(proposals[at], limit)
   named = over.map(((name, months)) => "{name} ({calendar.brief(months)})").join(", ")
   brief = if over.is_empty() {
-    "Nobody is over the {most}% limit."
+    "Nobody is over the {limit}% limit."
   } else {
-    "Over the {most}% limit: {named}"
+    "Over the {limit}% limit: {named}"
   }
 
   expect limit_row_of(lagoon_screen(proposals, keys, (200, 24))) == brief
@@ -117,7 +117,7 @@ test "every screen names just the groups and months that the table has above the
     .split('.')
     .filter_map(sentence => {
       (name, some(season)) =
-        sentence.trim().cut_text(" would be over the limit of {most}% ") else return none
+        sentence.trim().cut_text(" would be over the limit of {limit}% ") else return none
       ("{name}", if season == "in any month" { List<Month>() } else { listener.months(season) })
     })
 

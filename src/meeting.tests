@@ -39,7 +39,7 @@ test "the figures stay current, and undo leads back to the start" (steps: List<S
       :rename(name) => _ = meeting.rename(name)
       :duplicate => meeting.add(meeting.closures())
       :remove => meeting.remove_current()
-      :set_limit(most) => meeting.set_limit(most)
+      :set_limit(limit) => meeting.set_limit(limit)
       :undo => _ = meeting.undo()
     }
 

@@ -3,7 +3,7 @@ import extra/term_ui as ui
 import extra/tui { Run, Style }
 import ./calendar { Month }
 import ./impact { Impact, Loss }
-import ./limit { Limit }
+import ./limit { Limit, is_over }
 import ./share { Percent }
 
 // Room for ">99%" and its mark. A month gets one more column if there's room.
@@ -22,21 +22,21 @@ fn Widths.fit(losses: [Loss], columns: Size) -> Widths {
   Widths { name, month: ((room - name) / 12).clamp(min_month_columns, min_month_columns + 1) }
 }
 
-pub fn show(effects: Impact, agreed: Limit?, columns: Size) {
+pub fn show(effects: Impact, limit_if_any: Limit?, columns: Size) {
   widths = Widths.fit(effects.losses, columns)
   ui.label("Share of each month's catch displaced (- when they don't fish)", style: heading_style)
-  if agreed is some(most) { ui.label("Months over the {most}% limit are marked with !") }
+  if limit_if_any is some(limit) { ui.label("Months over the {limit}% limit are marked with !") }
   row("", widths, month => Run { text: cell(month.short, " ", widths), style: heading_style })
   ui.scroll("months", () => {
     for loss in effects.losses {
-      row(loss.group, widths, month => share_cell(loss.share_in(month), agreed, widths))
+      row(loss.group, widths, month => share_cell(loss.share_in(month), limit_if_any, widths))
     }
   })
 }
 
-fn share_cell(shown: Percent?, agreed: Limit?, widths: Widths) -> Run {
+fn share_cell(shown: Percent?, limit_if_any: Limit?, widths: Widths) -> Run {
   figure = shown?.text() else "-"
-  if agreed is some(most) and limit.is_over(shown, most) {
+  if limit_if_any is some(limit) and is_over(shown, limit) {
     Run { text: cell(figure, "!", widths), style: over_style }
   } else {
     Run { text: cell(figure, " ", widths) }

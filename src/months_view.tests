@@ -99,13 +99,13 @@ test ">99% and 100% are over the highest limit, and the banner names the months 
 
 test "any limit leaves the figures as they were, and marks those above it" (
   seed: u64,
-  most: Limit,
+  limit: Limit,
 ) {
   proposals = random_plans(seed)
-  (plain, marked) = (lagoon_screen(proposals, "h"), lagoon_screen(proposals, "l{most}\rh"))
+  (plain, marked) = (lagoon_screen(proposals, "h"), lagoon_screen(proposals, "l{limit}\rh"))
   for group in lagoon().groups {
     expect months_after(marked, group.name) == months_after(plain, group.name).map(figure => {
-      if screens.value_of(figure) > F64(most) { figure + "!" } else { figure }
+      if screens.value_of(figure) > F64(limit) { figure + "!" } else { figure }
     })
   }
 }

@@ -51,10 +51,10 @@ pub fn opening_notice(paragraphs: [Paragraph]) {
   }))
 }
 
-pub fn read_aloud(chart: Chart, entry: Assessed, agreed: Limit?) {
+pub fn read_aloud(chart: Chart, entry: Assessed, limit: Limit?) {
   // Each proposal has its own name here, so that the next one is read from its top.
   ui.scroll("words of {entry.proposal.name}", () => ui.column(gap: 1, padding: (1, 1), () => {
-    for at, paragraph in words.describe_proposal(chart, entry, agreed) {
+    for at, paragraph in words.describe_proposal(chart, entry, limit) {
       ui.text(paragraph.join("\n"), style: if at == 0 { heading_style } else { Style {} })
     }
   }))

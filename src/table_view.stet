@@ -38,8 +38,8 @@ pub fn show(app: App, columns: Size, rows: Size, usual_rows: Int) {
 
 fn below_map(app: App, columns: Size, rows: Int) {
   var rows_left = rows
-  if app.meeting.limit() is some(most) {
-    limit_row.show_on_one_row(app.shown().impact, most, columns)
+  if app.meeting.limit() is some(limit) {
+    limit_row.show_on_one_row(app.shown().impact, limit, columns)
     rows_left -= 1
   }
 

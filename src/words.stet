@@ -10,7 +10,7 @@ import ./share
 import ./sight { Edge, Square }
 
 // All that's said of a proposal, as paragraphs of lines. The first paragraph is its heading.
-pub fn describe_proposal(chart: Chart, entry: Assessed, agreed: Limit?) -> List<List<Text>> {
+pub fn describe_proposal(chart: Chart, entry: Assessed, limit_if_any: Limit?) -> List<List<Text>> {
   claim result.size >= entry.proposal.closures.size + 2
   claim result[0].size == 1 and result[0][0].starts_with(entry.proposal.name)
   claim every at, area in entry.proposal.closures {
@@ -18,8 +18,8 @@ pub fn describe_proposal(chart: Chart, entry: Assessed, agreed: Limit?) -> List<
   }
 
   claim result[entry.proposal.closures.size + 1] == describe_impact(entry.impact)
-  claim if agreed is some(most) {
-    result[result.size - 1] == describe_limit(entry.impact, most)
+  claim if limit_if_any is some(limit) {
+    result[result.size - 1] == describe_limit(entry.impact, limit)
   }
 
   closures = entry.proposal.closures
@@ -31,7 +31,7 @@ pub fn describe_proposal(chart: Chart, entry: Assessed, agreed: Limit?) -> List<
 
   worst_months = describe_worst_months(entry.impact)
   if not worst_months.is_empty() { paragraphs.push(worst_months) }
-  if agreed is some(most) { paragraphs.push(describe_limit(entry.impact, most)) }
+  if limit_if_any is some(limit) { paragraphs.push(describe_limit(entry.impact, limit)) }
   paragraphs
 }
 
@@ -162,32 +162,33 @@ fn at_worst(loss: Loss) -> Text {
   "At worst, {loss.group} would give up {hardship.worst_figure(loss)} of a month's catch, {season}."
 }
 
-pub fn describe_limit(effects: Impact, most: Limit) -> List<Text> {
+pub fn describe_limit(effects: Impact, limit: Limit) -> List<Text> {
   claim every loss in effects.losses {
-    if hardship.is_ever_over(loss, most) { result.has(over_the_limit(loss, most)) }
+    if hardship.is_ever_over(loss, limit) { result.has(over_the_limit(loss, limit)) }
   }
 
   // Nobody else is named.
-  claim if any loss in effects.losses { hardship.is_ever_over(loss, most) } {
+  claim if any loss in effects.losses { hardship.is_ever_over(loss, limit) } {
     every line in result {
       any loss in effects.losses {
-        hardship.is_ever_over(loss, most) and line == over_the_limit(loss, most)
+        hardship.is_ever_over(loss, limit) and line == over_the_limit(loss, limit)
       }
     }
   } else {
-    result == ["Nobody would be over the limit of {most}% in any month."]
+    result == ["Nobody would be over the limit of {limit}% in any month."]
   }
 
-  over = hardship.groups_over(effects, most)
+  over = hardship.groups_over(effects, limit)
   if over.is_empty() {
-    return ["Nobody would be over the limit of {most}% in any month."]
+    return ["Nobody would be over the limit of {limit}% in any month."]
   }
 
-  over.map(loss => over_the_limit(loss, most))
+  over.map(loss => over_the_limit(loss, limit))
 }
 
-fn over_the_limit(loss: Loss, most: Limit) -> Text {
-  claim result.starts_with(loss.group) and result.contains(months(hardship.months_over(loss, most)))
+fn over_the_limit(loss: Loss, limit: Limit) -> Text {
+  claim result.starts_with(loss.group)
+    and result.contains(months(hardship.months_over(loss, limit)))
 
-  "{loss.group} would be over the limit of {most}% {months(hardship.months_over(loss, most))}."
+  "{loss.group} would be over the limit of {limit}% {months(hardship.months_over(loss, limit))}."
 }

@@ -3,6 +3,7 @@ import extra/term_ui as ui
 import extra/tui { Color, Run, Style }
 import ./impact { Cover, Impact, Loss }
 import ./share
+import ./widgets { heading, text_height }
 import ./words
 
 // Room for a space and ">99%".
@@ -86,34 +87,17 @@ fn count_that_fit(heights: [Int], rows: Int) -> Size {
   count
 }
 
-fn heading(title: Str) { ui.label(title, style: Style { bold: true }) }
-
 fn name_columns(columns: Size) -> Size { columns * 2 / 5 }
 
 fn bar_columns(columns: Size) -> Size { columns - name_columns(columns) }
 
-fn fits_beside_bar(name: Str, columns: Size) -> Bool {
-  tui.display_width(name) < name_columns(columns)
-}
-
-// A name that doesn't fit beside its bar goes above it, since two that were cut could look the
-// same.
 fn labeled(name: Str, columns: Size, take runs: List<Run>) {
-  if fits_beside_bar(name, columns) {
-    runs.insert(0, Run { text: name + " ".repeat(name_columns(columns) - tui.display_width(name)) })
-  } else {
-    ui.text(name)
-    runs.insert(0, Run { text: " ".repeat(name_columns(columns)) })
-  }
-
-  ui.styled_text(runs, wraps: false)
+  widgets.labeled_row(name, name_columns(columns), runs)
 }
 
 fn labeled_height(name: Str, columns: Size) -> Int {
-  if fits_beside_bar(name, columns) { 1 } else { text_height(name, columns) + 1 }
+  widgets.labeled_row_height(name, name_columns(columns), columns)
 }
-
-fn text_height(text: Str, columns: Size) -> Size { tui.wrap([Run { text }], columns).size }
 
 pub fn for_cover(cover: Cover, columns: Size) -> List<Run> {
   if cover.total == 0 { return [Run { text: "none on the map" }] }

@@ -5,6 +5,7 @@ import ./bars
 import ./hardship
 import ./limit_row
 import ./meeting { Assessed, Meeting }
+import ./widgets { heading, heading_style }
 import ./words
 
 const label_columns = 14
@@ -14,8 +15,6 @@ const figure_columns = 4
 
 // The names don't scroll, so they have to leave room for the rest.
 const max_name_rows = 5
-
-const heading_style = Style { bold: true }
 
 // Returns the range of proposals that fits on the screen and includes the current one. A short last
 // page is filled with the proposals just before it.
@@ -51,7 +50,7 @@ pub fn show(meeting: Meeting, columns: Size) {
   })
 
   ui.scroll("comparison", () => {
-    ui.label("Habitat protected (█ all year, all gear  ▒ in part)", style: heading_style)
+    heading("Habitat protected (█ all year, all gear  ▒ in part)")
     line("Reef", entries.size, width, at => {
       ui.styled_text(bars.for_cover(entries[at].impact.reef, width), wraps: false)
     })
@@ -60,7 +59,7 @@ pub fn show(meeting: Meeting, columns: Size) {
       ui.styled_text(bars.for_cover(entries[at].impact.seagrass, width), wraps: false)
     })
 
-    ui.label("Share of catch displaced", style: heading_style)
+    heading("Share of catch displaced")
     for number, group in meeting.chart.groups {
       line(group.name, entries.size, width, at => {
         ui.styled_text(bars.for_loss(entries[at].impact.losses[number], width), wraps: false)
@@ -76,7 +75,7 @@ pub fn show(meeting: Meeting, columns: Size) {
       line("", entries.size, width, at => limit_row.show_in_full(entries[at].impact, limit))
     }
 
-    ui.label("Share displaced in the worst month", style: heading_style)
+    heading("Share displaced in the worst month")
     for number, group in meeting.chart.groups {
       line(group.name, entries.size, width, at => {
         figure = hardship.worst_figure(entries[at].impact.losses[number])

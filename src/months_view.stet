@@ -5,11 +5,11 @@ import ./calendar { Month }
 import ./impact { Impact, Loss }
 import ./limit { Limit, is_over }
 import ./share { Percent }
+import ./widgets { heading, heading_style }
 
 // Room for ">99%" and its mark. A month gets one more column if there's room.
 const min_month_columns = 5
 
-const heading_style = Style { bold: true }
 const over_style = Style { color: :red, bold: true }
 
 data Widths { name: Size, month: Size }
@@ -24,7 +24,7 @@ fn Widths.fit(losses: [Loss], columns: Size) -> Widths {
 
 pub fn show(effects: Impact, limit_if_any: Limit?, columns: Size) {
   widths = Widths.fit(effects.losses, columns)
-  ui.label("Share of each month's catch displaced (- when they don't fish)", style: heading_style)
+  heading("Share of each month's catch displaced (- when they don't fish)")
   if limit_if_any is some(limit) { ui.label("Months over the {limit}% limit are marked with !") }
   row("", widths, month => Run { text: cell(month.short, " ", widths), style: heading_style })
   ui.scroll("months", () => {
@@ -46,12 +46,5 @@ fn share_cell(shown: Percent?, limit_if_any: Limit?, widths: Widths) -> Run {
 fn cell(figure: Str, mark: Str, widths: Widths) -> Text { (figure + mark).pad_start(widths.month) }
 
 fn row(name: Str, widths: Widths, cell_for: fn(Month) -> Run) {
-  var label = " ".repeat(widths.name)
-  if tui.display_width(name) < widths.name {
-    label = name + " ".repeat(widths.name - tui.display_width(name))
-  } else if not name.is_empty() {
-    ui.text(name)
-  }
-
-  ui.styled_text([Run { text: label }] + Month.all.map(month => cell_for(month)), wraps: false)
+  widgets.labeled_row(name, widths.name, Month.all.map(month => cell_for(month)))
 }

@@ -5,9 +5,9 @@ import ./chart { Chart }
 import ./limit { Limit }
 import ./meeting { Assessed }
 import ./notice { Paragraph }
+import ./widgets { heading_style }
 import ./words
 
-const heading_style = Style { bold: true }
 const warning_style = Style { color: :yellow, bold: true }
 
 const help_text = """

@@ -9,6 +9,7 @@ import ./closure { Closure }
 import ./draft { Draft }
 import ./limit_row
 import ./terms { Cursor }
+import ./widgets { heading_style, text_height }
 import ./words
 
 // A closure's heading and three of its edges.
@@ -20,7 +21,7 @@ const selected_style = Style { color: :yellow, bold: true }
 // with a row to spare for the limit or a message, so that it holds still as those come and go.
 pub fn show(app: App, columns: Size, rows: Size, usual_rows: Int) {
   bar_columns = min(max(columns / 3, 34), columns / 2)
-  heading_rows = tui.wrap([Run { text: map_heading(app) }], max(columns - bar_columns - 1, 0)).size
+  heading_rows = text_height(map_heading(app), max(columns - bar_columns - 1, 0))
   map_rows = max(usual_rows - detail_rows - 1, heading_rows)
   ui.row(height: :fill, gap: 1, () => {
     ui.with_size((_, room) => map(app, min(map_rows, room), heading_rows))
@@ -93,7 +94,7 @@ fn layers(app: App) -> Layers {
 fn closure_heading(app: App, area: Closure) -> Run {
   place = "{app.slot.closure + 1} of {app.meeting.closures().size}"
   covered = "{calendar.brief(area.months)}; {words.gear(app.meeting.chart, area.gear)}"
-  Run { text: "Closure {place}: {covered}", style: Style { bold: true } }
+  Run { text: "Closure {place}: {covered}", style: heading_style }
 }
 
 fn closure_details(app: App, area: Closure, edge_rows: Size) {

@@ -10,6 +10,7 @@ import ./months_view
 import ./notice { Notice }
 import ./pages
 import ./table_view
+import ./widgets
 
 // Nothing here floats over the screen, so nothing can cover the banner.
 pub fn show(edit app: App) {
@@ -21,8 +22,7 @@ pub fn show(edit app: App) {
 
       // Unlike a column, this never grows to fit its content, so the footer keeps its rows.
       ui.with_size((_, body_rows) => body(app, columns, body_rows, usual_rows))
-      if app.mode is :renaming(_) { name_input(edit app) }
-      if app.mode is :setting_limit(_) { limit_input(edit app) }
+      prompt(edit app)
       footer(app, columns)
     })
   })
@@ -91,22 +91,15 @@ fn named_with_notice(meeting: Meeting, opening: Notice) -> List<Frozen<Assessed>
   named
 }
 
-fn name_input(edit app: App) {
-  ui.row(() => {
-    ui.label("New name: ")
-    if edit app.mode is :renaming(name) and ui.text_input("name", edit name) {
-      app.finish_renaming()
-    }
-  })
-}
+fn prompt(edit app: App) {
+  if edit app.mode is :renaming(typed) and widgets.prompt("name", "New name: ", edit typed) {
+    app.finish_renaming()
+  }
 
-fn limit_input(edit app: App) {
-  ui.row(() => {
-    ui.label("Limit on a month's loss, from 1 to 99%: ")
-    if edit app.mode is :setting_limit(typed) and ui.text_input("limit", edit typed) {
-      app.finish_setting_limit()
-    }
-  })
+  if edit app.mode is :setting_limit(typed)
+      and widgets.prompt("limit", "Limit on a month's loss, from 1 to 99%: ", edit typed) {
+    app.finish_setting_limit()
+  }
 }
 
 // If there isn't room for it all, the map's title is cut first, and then the proposal's name.

@@ -9,31 +9,82 @@ import ./words
 // Room for a space and ">99%".
 const percent_columns = 5
 
+// The row that counts the groups' bars that are left out.
+pub const count_rows = 1
+
+const heading_rows = 1
+
 // Where rows are short, a verdict that's longer than this counts the tied groups in place of naming
 // them.
 const verdict_rows = 3
 
-// Where rows are short, they go first to counting the bars that are left out, then to the verdict,
-// the groups' heading and the habitat, and last to the groups' bars.
+// From top to bottom. Where rows are short, the last ones go first.
+type HabitatPart = heading_and_reef | seagrass | key | blank_row
+
+// What there's room for, from top to bottom. If some of the groups have no bar, their count follows
+// the bars.
+data Layout {
+  habitat: List<HabitatPart> = [],
+  has_groups_heading: Bool = false,
+  bars: Size = 0,
+  verdict: Text? = none,
+}
+
 pub fn show(effects: Impact, columns: Size, rows: Size) {
+  // The groups are ranked, so it's those that lose least that are left out.
   losses = effects.ranked_losses()
-  heights = losses.map(loss => labeled_height(loss.group, columns))
-  below_count = rows - min(losses.size, 1)
-  unused = rows - habitat_heights(columns).sum() - 1 - heights.sum()
-  verdict = choose_verdict(effects, columns, min(below_count, max(unused, verdict_rows)))
-  spare = below_count - text_height(verdict, columns)
+  layout =
+    share_out(effects, losses.map(loss => labeled_height(loss.group, columns)), columns, rows)
 
-  // Part of a verdict could mislead, so it's whole or it's left out.
-  if spare < 0 { return show_losses(losses, heights, columns, rows) }
-
-  var rows_left = rows - text_height(verdict, columns)
-  if spare > 0 {
-    rows_left -= show_habitat(effects, columns, spare - 1) + 1
-    heading("Share of catch displaced")
+  for part in layout.habitat { part.show(effects, columns) }
+  if layout.has_groups_heading { heading("Share of catch displaced") }
+  for loss in losses[..layout.bars] {
+    labeled(loss.group, columns, for_loss(loss, bar_columns(columns)))
   }
 
-  show_losses(losses, heights, columns, rows_left)
-  ui.text(verdict, style: Style { color: :yellow })
+  left_out = losses.size - layout.bars
+  if left_out > 0 { ui.label("and {left_out} more in the comparison") }
+  if layout.verdict is some(verdict) { ui.text(verdict, style: Style { color: :yellow }) }
+}
+
+// Rows go first to the count, then to the verdict, the groups' heading and the habitat, and last to
+// the groups' bars. Of the three in between, none is shown without those before it.
+fn share_out(effects: Impact, bar_heights: [Int], columns: Size, rows: Size) -> Layout {
+  kept_for_count = if bar_heights.is_empty() { 0 } else { count_rows }
+  var layout = Layout {}, free = rows - kept_for_count
+
+  // A long verdict may have any rows that nothing else wants.
+  wanted = HabitatPart.all.sum(part => part.height(columns)) + heading_rows + bar_heights.sum()
+  verdict = choose_verdict(effects, columns, min(free, max(rows - wanted, verdict_rows)))
+
+  // Part of a verdict could mislead, so it's whole or it's left out.
+  if spend(edit free, text_height(verdict, columns)) {
+    layout.verdict = verdict
+    layout.has_groups_heading = spend(edit free, heading_rows)
+  }
+
+  if layout.has_groups_heading {
+    for part in HabitatPart.all {
+      if not spend(edit free, part.height(columns)) { break }
+      layout.habitat.push(part)
+    }
+  }
+
+  // If its row lets every bar be shown, there's nothing to count.
+  if bar_heights.sum() <= free + kept_for_count { free += kept_for_count }
+  for height in bar_heights {
+    if not spend(edit free, height) { break }
+    layout.bars += 1
+  }
+
+  layout
+}
+
+// Takes the rows out of those that are free, or returns false if there aren't enough.
+fn spend(edit free: Int, rows: Int) -> Bool {
+  if rows > free { return false }
+  free -= rows
+  true
 }
 
 // Counts the groups that tie, if naming them would take more than `rows`.
@@ -44,47 +95,24 @@ fn choose_verdict(effects: Impact, columns: Size, rows: Int) -> Text {
   "{tied} groups tie for giving up the most."
 }
 
-// The habitat's parts are its heading with the reef, the seagrass, their key and a blank row.
-fn habitat_heights(columns: Size) -> List<Int> {
-  [1 + labeled_height("Reef", columns), labeled_height("Seagrass", columns), 1, 1]
+fn HabitatPart.height(self, columns: Size) -> Int {
+  match self {
+    :heading_and_reef => heading_rows + labeled_height("Reef", columns)
+    :seagrass => labeled_height("Seagrass", columns)
+    :key | :blank_row => 1
+  }
 }
 
-// Shows the first parts, as many as fit, and returns the rows that they take.
-fn show_habitat(effects: Impact, columns: Size, rows: Int) -> Int {
-  heights = habitat_heights(columns)
-  parts = count_that_fit(heights, rows)
-  if parts > 0 {
-    heading("Habitat protected")
-    labeled("Reef", columns, for_cover(effects.reef, bar_columns(columns)))
+fn HabitatPart.show(self, effects: Impact, columns: Size) {
+  match self {
+    :heading_and_reef => {
+      heading("Habitat protected")
+      labeled("Reef", columns, for_cover(effects.reef, bar_columns(columns)))
+    }
+    :seagrass => labeled("Seagrass", columns, for_cover(effects.seagrass, bar_columns(columns)))
+    :key => ui.label("█ all year, all gear  ▒ in part", style: Style { dim: true })
+    :blank_row => ui.label("")
   }
-
-  if parts > 1 {
-    labeled("Seagrass", columns, for_cover(effects.seagrass, bar_columns(columns)))
-  }
-
-  if parts > 2 {
-    ui.label("█ all year, all gear  ▒ in part", style: Style { dim: true })
-  }
-
-  if parts > 3 { ui.label("") }
-  heights[..parts].sum()
-}
-
-// The groups are ranked, so if they don't all fit, it's those that lose least that are left out.
-// Then one of the rows is for saying so.
-fn show_losses(losses: [Loss], heights: [Int], columns: Size, rows: Int) {
-  shown = if heights.sum() <= rows { losses.size } else { count_that_fit(heights, rows - 1) }
-  for loss in losses.first_items(shown) {
-    labeled(loss.group, columns, for_loss(loss, bar_columns(columns)))
-  }
-
-  if shown < losses.size { ui.label("and {losses.size - shown} more in the comparison") }
-}
-
-fn count_that_fit(heights: [Int], rows: Int) -> Size {
-  var count = 0
-  while count < heights.size and heights[..=count].sum() <= rows { count += 1 }
-  count
 }
 
 fn name_columns(columns: Size) -> Size { columns * 2 / 5 }

@@ -15,14 +15,17 @@ import ./words
 // A closure's heading and three of its edges.
 const detail_rows = 4
 
+// The map is sized with this to spare, for the limit's row or a message, so that it holds still as
+// those come and go.
+const spare_rows = 1
+
 const selected_style = Style { color: :yellow, bold: true }
 
-// `usual_rows` is what `rows` is when only the map's own hints are below. The map is sized by that,
-// with a row to spare for the limit or a message, so that it holds still as those come and go.
+// `usual_rows` is what `rows` is when only the map's own hints are below.
 pub fn show(app: App, columns: Size, rows: Size, usual_rows: Int) {
   bar_columns = min(max(columns / 3, 34), columns / 2)
   heading_rows = text_height(map_heading(app), max(columns - bar_columns - 1, 0))
-  map_rows = max(usual_rows - detail_rows - 1, heading_rows)
+  map_rows = max(usual_rows - detail_rows - spare_rows, heading_rows)
   ui.row(height: :fill, gap: 1, () => {
     ui.with_size((_, room) => map(app, min(map_rows, room), heading_rows))
     ui.with_size(width: :fixed(bar_columns), (_, room) => {
@@ -30,9 +33,11 @@ pub fn show(app: App, columns: Size, rows: Size, usual_rows: Int) {
     })
   })
 
-  // However long its lists are, this leaves the heading its rows, and so one for counting the bars.
+  // However long its lists are, what's below leaves room for the map's heading, and beside that for
+  // the count of bars.
+  kept_rows = max(heading_rows, bars.count_rows)
   ui.column(
-    height: :at_most(max(rows - heading_rows, 0)),
+    height: :at_most(max(rows - kept_rows, 0)),
     () => below_map(app, columns, rows - map_rows),
   )
 }

@@ -4,7 +4,7 @@ import ./calendar { Month }
 import ./chart { Chart, Ground, Terrain }
 import ./closure { Closure }
 import ./impact
-import ./projection { Projection }
+import ./projection { Block, Place, Projection }
 import ./sight { Edge, Landmark, Square }
 
 // What's drawn over the terrain. Only closures and grounds that apply in one of `months` are shown.
@@ -18,6 +18,9 @@ pub data Layers {
 }
 
 data Cell { glyph: Char, style: Style }
+
+// What becomes of a group's fishing somewhere, in the months that are shown.
+type Fishing = kept | lost
 
 const closed_color = Color.numbered(88)
 const landmark_style = Style { color: :numbered(231), background: :numbered(16), bold: true }
@@ -38,9 +41,9 @@ fn closed(under: Cell, has_hatching: Bool) -> Cell {
   Cell { ..under, style: Style { ..under.style, background: closed_color } }
 }
 
-table ground_cell(is_lost: Bool) -> Cell {
-  false => cell('o', 231, 61)
-  true  => cell('x', 231, 160)
+table ground_cell(fishing: Fishing) -> Cell {
+  :kept => cell('o', 231, 61)
+  :lost => cell('x', 231, 160)
 }
 
 pub fn legend(has_grounds: Bool) -> List<Run> {
@@ -50,7 +53,7 @@ pub fn legend(has_grounds: Bool) -> List<Run> {
     (closed(terrain_cell(:water), true), "closed"),
   ]
   if has_grounds {
-    entries.append([(ground_cell(false), "kept"), (ground_cell(true), "lost")])
+    entries.append([(ground_cell(:kept), "kept"), (ground_cell(:lost), "lost")])
   }
 
   entries.flat_map(((sample, name)) => {
@@ -58,46 +61,24 @@ pub fn legend(has_grounds: Bool) -> List<Run> {
   })
 }
 
-// Habitat shows through every other character of a closure. But a closed character with none beside
-// it is always hatched, or only its color would tell.
-fn is_hatched(terrain: Terrain, column: Int, row: Int, shut: Set<(Int, Int)>) -> Bool {
-  beside = [(column - 1, row), (column + 1, row), (column, row - 1), (column, row + 1)]
-  terrain is :water | :land or (column + row) % 2 == 0 or not beside.any(place => shut.has(place))
-}
-
+// From the bottom up, the layers are the terrain, closed water, the grounds, the sight lines, the
+// landmarks and the pointer.
 pub fn draw(edit frame: Frame, chart: Chart, layers: Layers) {
   if frame.columns == 0 or frame.rows == 0 { return }
 
   projection = Projection.fit(chart, frame)
-  grounds = layers.grounds.map(ground => (ground, Set.of(ground.squares)))
-  in_season = layers.closures.filter(area => layers.months.any(month => area.months.has(month)))
   blocks = projection.blocks(chart, frame)
-  shut = Set.of(blocks.filter_map((place, block) => {
-    if block.has_closed_water(chart, in_season) { place } else { none }
-  }))
-
-  ground_marks = marks_of_grounds(projection, layers)
-  for row in 0..frame.rows {
-    for column in 0..frame.columns {
-      square = projection.square(column, row)
-      var fished = grounds.filter_map(((ground, squares)) => {
-        if squares.has(square) { is_lost(square, ground, layers) } else { none }
-      })
-
-      if ground_marks.get((column, row)) is some(has_loss) { fished.push(has_loss) }
-
-      var drawn = ground_cell(fished.has(true))
-      if fished.is_empty() {
-        terrain = (blocks.get((column, row)) else continue).terrain(chart, square)
-        drawn = terrain_cell(terrain)
-        if shut.has((column, row)) {
-          drawn = closed(drawn, is_hatched(terrain, column, row, shut))
-        }
-      }
-
-      drawn = with_lines(drawn, layers, edge => projection.is_on_line(edge, column, row))
-      frame.put(column, row, "{drawn.glyph}", drawn.style)
+  shut = closed_places(chart, blocks, layers)
+  grounds = fishing_by_place(projection, blocks, layers)
+  for place, block in blocks {
+    under = if grounds.get(place) is some(fishing) {
+      ground_cell(fishing)
+    } else {
+      bare_cell(block.terrain(chart, projection.square(place)), place, shut)
     }
+
+    drawn = with_lines(under, layers, edge => projection.is_on_line(edge, place))
+    frame.put(place.0, place.1, "{drawn.glyph}", drawn.style)
   }
 
   draw_landmarks(edit frame, chart.landmarks, projection)
@@ -107,25 +88,75 @@ pub fn draw(edit frame: Frame, chart: Chart, layers: Layers) {
   }
 }
 
-// On a small screen a character spans several squares, and a narrow ground could miss the middle
-// one. So this finds each character that has any square of a ground, and whether any of those is
-// lost.
-fn marks_of_grounds(projection: Projection, layers: Layers) -> Map<(Int, Int), Bool> {
-  var marks = Map<(Int, Int), Bool>()
+// Returns the characters that have any water that's closed in the months shown.
+fn closed_places(chart: Chart, blocks: Map<Place, Block>, layers: Layers) -> Set<Place> {
+  in_season = layers.closures.filter(area => layers.months.any(month => area.months.has(month)))
+  Set.of(blocks.filter_map((place, block) => {
+    if block.has_closed_water(chart, in_season) { place } else { none }
+  }))
+}
+
+// A character with no ground on it.
+fn bare_cell(terrain: Terrain, place: Place, shut: Set<Place>) -> Cell {
+  if not shut.has(place) { return terrain_cell(terrain) }
+  closed(terrain_cell(terrain), is_hatched(terrain, place, shut))
+}
+
+// Habitat shows through every other character of a closure. But a closed character with none beside
+// it is always hatched, or only its color would tell.
+fn is_hatched(terrain: Terrain, place: Place, shut: Set<Place>) -> Bool {
+  (column, row) = place
+  beside = [(column - 1, row), (column + 1, row), (column, row - 1), (column, row + 1)]
+  terrain is :water | :land or (column + row) % 2 == 0 or not beside.any(other => shut.has(other))
+}
+
+// Returns the characters that show a ground. They're found from both ends:
+// - from each square to its character, or a narrow ground could vanish from a small map;
+// - from each character to the square under its middle, or a large map's grounds would have gaps.
+//
+// A Block would pick more. Where a character is narrower than a square but taller, it may have no
+// square's middle, and yet its Block has two rows. Going by those would fatten the grounds.
+fn fishing_by_place(
+  projection: Projection,
+  blocks: Map<Place, Block>,
+  layers: Layers,
+) -> Map<Place, Fishing> {
+  squares = fishing_by_square(layers)
+  var places = Map<Place, Fishing>()
+  for square, fishing in squares { mark(edit places, projection.position(square), fishing) }
+  for place, _ in blocks {
+    if squares.get(projection.square(place)) is some(fishing) { mark(edit places, place, fishing) }
+  }
+
+  places
+}
+
+// Returns the squares that are fished in the months shown. One is lost if it's closed to any of its
+// grounds' gear, in any of those months when that ground is fished.
+fn fishing_by_square(layers: Layers) -> Map<Square, Fishing> {
+  var squares = Map<Square, Fishing>()
   for ground in layers.grounds {
+    months = ground.months.filter(month => layers.months.has(month))
+    if months.is_empty() { continue }
+
     for square in ground.squares {
-      lost = is_lost(square, ground, layers) else continue
-      edit has_loss = marks.get_or_insert(projection.position(square), false)
-      has_loss = has_loss or lost
+      is_lost = months.any(month => impact.is_closed(square, month, ground.gear, layers.closures))
+      mark(edit squares, square, if is_lost { :lost } else { :kept })
     }
   }
 
-  marks
+  squares
+}
+
+// Where several marks fall together, a loss is never hidden by what's kept.
+fn mark<K: Key + Plain>(edit marks: Map<K, Fishing>, key: K, fishing: Fishing) {
+  edit marked = marks.get_or_insert(key, :kept)
+  if fishing is :lost { marked = :lost }
 }
 
 // A landmark whose character is taken goes in the nearest free one of its row, if there is one.
 fn draw_landmarks(edit frame: Frame, landmarks: [Landmark], projection: Projection) {
-  var taken = Set<(Int, Int)>()
+  var taken = Set<Place>()
   for landmark in landmarks {
     (wanted, row) = projection.position(landmark.square)
     free = List.filled_by(frame.columns, at => at).filter(at => not taken.has((at, row)))
@@ -133,13 +164,6 @@ fn draw_landmarks(edit frame: Frame, landmarks: [Landmark], projection: Projecti
     _ = taken.add((column, row))
     frame.put(column, row, "{landmark.key}", landmark_style)
   }
-}
-
-// Returns none if the ground isn't fished in any of the months that are shown.
-fn is_lost(square: Square, ground: Ground, layers: Layers) -> Bool? {
-  months = ground.months.filter(month => layers.months.has(month))
-  if months.is_empty() { return none }
-  months.any(month => impact.is_closed(square, month, ground.gear, layers.closures))
 }
 
 fn with_lines(under: Cell, layers: Layers, is_here: fn(Edge) -> Bool) -> Cell {

@@ -4,6 +4,9 @@ import ./chart { Chart, Terrain }
 import ./closure { Closure }
 import ./sight { Edge, Square }
 
+// The column and row of a character.
+pub type Place = (Int, Int)
+
 // A character is about twice as tall as it's wide. So it spans `scale` squares from west to east,
 // and twice as many from north to south.
 pub type Projection { scale: F64 }
@@ -15,25 +18,26 @@ pub fn Projection.fit(chart: Chart, frame: Frame) -> Projection {
 }
 
 // The middle of a character, in squares from the map's north-west corner.
-fn Projection.point(self, column: Int, row: Int) -> (F64, F64) {
+fn Projection.point(self, place: Place) -> (F64, F64) {
+  (column, row) = place
   ((F64(column) + 0.5) * @scale, (F64(row) + 0.5) * @scale * 2.0)
 }
 
 // The square under the middle of a character, which may be off the map.
-pub fn Projection.square(self, column: Int, row: Int) -> Square {
-  (x, y) = @point(column, row)
+pub fn Projection.square(self, place: Place) -> Square {
+  (x, y) = @point(place)
   Square { column: whole(x), row: whole(y) }
 }
 
-// The column and row of the character that has the middle of a square.
-pub fn Projection.position(self, square: Square) -> (Int, Int) {
+// The character that has the middle of a square.
+pub fn Projection.position(self, square: Square) -> Place {
   (whole((F64(square.column) + 0.5) / @scale), whole((F64(square.row) + 0.5) / @scale / 2.0))
 }
 
 // Returns the squares that each character spans, for the characters that have any.
-pub fn Projection.blocks(self, chart: Chart, frame: Frame) -> Map<(Int, Int), Block> {
+pub fn Projection.blocks(self, chart: Chart, frame: Frame) -> Map<Place, Block> {
   across = spans(chart.columns(), frame.columns, @scale)
-  var blocks = Map<(Int, Int), Block>()
+  var blocks = Map<Place, Block>()
   for row, (north, south) in spans(chart.rows(), frame.rows, @scale * 2.0) {
     for column, (west, east) in across {
       blocks[(column, row)] = Block { west, east, north, south }
@@ -63,8 +67,8 @@ fn whole(coordinate: F64) -> Int {
   coordinate.floor().to_int() else panic("the scale is finite")
 }
 
-pub fn Projection.is_on_line(self, edge: Edge, column: Int, row: Int) -> Bool {
-  (x, y) = @point(column, row)
+pub fn Projection.is_on_line(self, edge: Edge, place: Place) -> Bool {
+  (x, y) = @point(place)
   from = edge.from.square
   across = F64(edge.to.square.column - from.column)
   down = F64(edge.to.square.row - from.row)
@@ -102,8 +106,8 @@ pub fn Block.has_closed_water(self, chart: Chart, closures: [Closure]) -> Bool {
   })
 }
 
-// Whether the edge closes any of the squares. An edge is straight, so the square of a rectangle
-// that lies deepest on its closed side is a corner, and if no corner is closed then no square is.
+// Whether the edge closes any of the squares. An edge is straight, so no square of a rectangle lies
+// further into its closed side than the furthest corner does, and the corners are enough to try.
 // This saves trying every square of a large map against every closure, each time that it's drawn.
 fn Block.is_reached_by(self, edge: Edge) -> Bool {
   [@north, @south].any(row => [@west, @east].any(column => edge.closes(Square { column, row })))

@@ -19,10 +19,11 @@ pub type Paragraph =
 
 pub fn Notice.new(meeting: Meeting, at_last_save: Survey) -> Notice {
   claim result.groups_gone == at_last_save.groups_gone(meeting.chart)
+  claim result.concerns == find(meeting.chart, at_last_save, meeting.proposals())
 
   Notice {
     groups_gone: at_last_save.groups_gone(meeting.chart),
-    concerns: find_concerns(meeting.chart, at_last_save, meeting.proposals()),
+    concerns: find(meeting.chart, at_last_save, meeting.proposals()),
   }
 }
 
@@ -46,7 +47,7 @@ pub fn Notice.paragraphs(self, meeting: Meeting) -> List<Paragraph> {
   said
 }
 
-fn find_concerns(chart: Chart, at_last_save: Survey, proposals: [Proposal]) -> List<Concern> {
+fn find(chart: Chart, at_last_save: Survey, proposals: [Proposal]) -> List<Concern> {
   claim every at, proposal in proposals {
     if reasons_for(chart, at_last_save, proposal).size > 0 {
       any concern in result { concern.position == at }

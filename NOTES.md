@@ -84,8 +84,8 @@ None.
   or the square under its own middle is, and shows it as lost if any such square is lost.
 - Closed habitat is hatched on every other character, and always where no closed character is beside
   it, so that it shows without color.
-- A landmark whose character is taken is drawn in the nearest free one of its row. Each is given
-  just one column, so a double-width mark can still be hidden by its neighbor.
+- A landmark whose character is taken is drawn in the nearest free one of its row, if there is one.
+  A double-width mark is given just one column too, which is why its neighbor can hide it.
 
 **Files**
 - The opening notice gives each proposal's position with its name, since blank or repeated names

@@ -46,6 +46,13 @@ test "the sheet goes into a pipe, with no keys and no terminal" {
   })
 }
 
+const readme: Str = embed "../README.md"
+
+test "README.md's example shows that sheet" {
+  shown = readme.lines().map(line => line.trim_prefix("    ")).join("\n")
+  expect shown.contains("You should see this:\n\n{first_sheet}\n## ")
+}
+
 test "each proposal follows under the one title, with who's stranded and who's over the limit" {
   on_the_practice_map(() => {
     hold_meeting("naf\rpndg \rl60\rrWest bay\r")
